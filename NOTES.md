@@ -1,0 +1,15 @@
+# Notes
+
+## Open questions about the spec
+- **What does a conflict do to its key?** The spec doesn't say. The later write is refused and the key keeps its value, so nothing that a reader was told is taken back. Only the writer hears of the conflict. Which write loses depends on the order.
+- **Which writes are "involved" in a conflict?** We name the refused write, and the earlier writes that contradict it. A write that added nothing to its key isn't kept, so that repeats cost no memory, and it's never named.
+- **Does a threshold on several keys need all of them, or any?** We take it to be all.
+
+## Rules that must always hold
+1. The same conflict-free writes give me the same map, in any order and with any repeats.
+2. The map never forgets: a key's value includes every write that it accepted, and nothing else.
+3. I get one ticket for my threshold, on the first write that satisfies it: never earlier, later or twice.
+4. I can't read a key's exact value until it's frozen, and after that it never changes.
+5. A frozen key accepts a write only if it adds nothing new.
+6. A conflict names writes that were really made and really contradict each other.
+7. A refused write changes nothing.
