@@ -5,7 +5,7 @@ pub module
 // A value that can only gain information.
 //
 // The order of writes is only irrelevant if joining is commutative, associative and idempotent,
-// and if a conflict is a conflict in any order.
+// and if a conflict is a conflict in any order. `laws.check` tests that on sample values.
 pub trait Join: Owned + Copy + Equal {
   // Set this to true if `conflicts_with` is always false. A map then keeps no earlier writes, since
   // it will never have to name them.

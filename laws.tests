@@ -1,0 +1,68 @@
+import ./joins { Agree, Join, Max, Min, Union }
+
+test "the built-in joins obey the laws" (a: Int, b: Int, c: Int) {
+  check([Max(a), Max(b), Max(c)])
+  check([Min(a), Min(b), Min(c)])
+  check([Agree(a), Agree(b), Agree(c)])
+  check([Union([a, b]), Union([b, c]), Union([c]), Union<Int>([])])
+}
+
+test "they obey them for floats, with both zeros" {
+  floats = [0.0, -0.0, 1.5, F64.infinity(), -F64.infinity()]
+  check(floats.map(x => Max(x)))
+  check(floats.map(x => Min(x)))
+  check(floats.map(x => Agree(x)))
+}
+
+// Each of these is a mistake that a user could make.
+data Total { value: Int }
+data Latest { value: Int }
+data Midpoint { value: Int }
+data Careless { value: Int }
+data Boastful { value: Int }
+
+Total is Join {
+  fn join(edit self, other: Total) { @value += other.value }
+}
+
+Latest is Join {
+  fn join(edit self, other: Latest) { @value = other.value }
+}
+
+Midpoint is Join {
+  fn join(edit self, other: Midpoint) { @value = (@value + other.value) / 2 }
+}
+
+Careless is Join {
+  fn join(edit self, other: Careless) { @value = max(@value, other.value) }
+  fn covers(self, other: Careless) -> Bool { @value > other.value }
+}
+
+Boastful is Join {
+  never_conflicts = true
+
+  fn join(edit self, _other: Boastful) {}
+  fn conflicts_with(self, other: Boastful) -> Bool { @value != other.value }
+}
+
+test "each kind of mistake is found" {
+  expect check([Total { value: 1 }]) fails BrokenLaw { law: :idempotent, samples: [0] }
+  expect check([0, 8].map(value => Latest { value })) fails BrokenLaw {
+    law: :commutative,
+    samples: [0, 1],
+  }
+
+  expect check([0, 8].map(value => Midpoint { value })) fails BrokenLaw {
+    law: :associative,
+    samples: [0, 0, 1],
+  }
+
+  expect check([Careless { value: 1 }]) fails BrokenLaw { law: :covers_agrees, samples: [0, 0] }
+  expect check([0, 8].map(value => Boastful { value })) fails BrokenLaw {
+    law: :never_conflicts,
+    samples: [0, 1],
+  }
+}
+
+expect "{BrokenLaw { law: :idempotent, samples: [2] }}"
+  == "joining a value with itself has to give that value, which isn't so for the samples at [2]"
