@@ -1,0 +1,79 @@
+import sim
+import ./joins { Agree, Max, Union }
+
+test "a write is joined with what's there" {
+  var map = LearningMap<Text, Max<Int>>.new()
+  expect map.write("a", Max(3), "ann")
+  expect map.write("a", Max(7), "bob")
+  expect not map.write("a", Max(5), "cy")
+  map.freeze("a")
+  expect map.get("a") == Max(7)
+}
+
+test "a key can't be read until it's frozen, nor the whole map until all of it is" {
+  var map = LearningMap<Text, Max<Int>>.new()
+  map.write("a", Max(3), "ann")
+  expect map.get("a") fails NotFrozen {}
+  expect map.get("unwritten") fails NotFrozen {}
+  map.freeze("a")
+  expect map.is_frozen("a") and not map.is_frozen("unwritten")
+  expect map.entries() fails NotFrozen {}
+  expect map.unordered() fails NotFrozen {}
+}
+
+test "a frozen key accepts only writes that add nothing" {
+  var map = LearningMap<Text, Union<Int>>.new()
+  map.write("a", Union([1, 2]), "ann")
+  map.freeze("a")
+  expect not map.write("a", Union([2]), "bob")
+  expect map.write("a", Union([2, 3]), "cy") fails TooLate {
+    key: "a",
+    refused: Write { source: "cy", .. },
+  }
+
+  expect map.get("a") == Union([1, 2])
+  expect map.write("b", Union([3]), "cy")
+}
+
+test "a key that's frozen before any write stays empty" {
+  var map = LearningMap<Text, Union<Int>>.new()
+  map.freeze("a")
+  expect map.write("a", Union<Int>([]), "ann") fails TooLate { .. }
+  expect map.get("a") is none
+  map.freeze_all()
+  expect map.write("b", Union([1]), "ann") fails TooLate { .. }
+  expect map.entries().is_empty()
+}
+
+test "a conflict leaves the key as it was, frozen or not" {
+  var map = LearningMap<Text, Agree<Int>>.new()
+  map.write("a", Agree(1), "ann")
+  expect map.write("a", Agree(2), "bob") fails Conflict { .. }
+  map.freeze("a")
+  expect map.write("a", Agree(2), "bob") fails Conflict { .. }
+  expect map.get("a") == Agree(1)
+}
+
+test "entries don't show the order of the writes" {
+  var map = LearningMap<Int, Max<Int>>.new()
+  for key in each([2, 1, 3], [3, 2, 1]) { map.write(key, Max(key * 10), "ann") }
+  map.freeze_all()
+  expect map.entries() == [(1, Max(10)), (2, Max(20)), (3, Max(30))].list()
+}
+
+test "the same writes give the same map in any order, with any repeats" (
+  writes: List<(Bool, List<u8>)>,
+) {
+  var first = LearningMap<Bool, Union<u8>>.new(), second = LearningMap<Bool, Union<u8>>.new()
+  for (key, members) in writes { first.write(key, Union(members), "ann") }
+
+  var pile = writes + writes.filter(_ => Sim.below(2) == 0)
+  while not pile.is_empty() {
+    (key, members) = pile.swap_remove(Sim.below(pile.size))
+    second.write(key, Union(members), "bob")
+  }
+
+  first.freeze_all()
+  second.freeze_all()
+  expect first.entries() == second.entries()
+}
