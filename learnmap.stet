@@ -5,19 +5,24 @@
 
 pub module
 
+import ./blame
 import ./joins { Join }
 
 pub type LearningMap<K: Key + Owned + Copy, V: Join> {
   values: Map<K, V>,
+  // The writes that added something to each key, oldest first, for conflicts to name.
+  history: Map<K, List<Write<V>>>,
   frozen_keys: Set<K>,
   is_all_frozen: Bool,
 }
 
-// `source` is the writer's own name for the write, such as a worker or a line of a file.
-pub data Write<V> { source: Text, value: V }
+pub type Write<V> = blame.Write<V>
 
 // The write was refused because it contradicts what the key holds.
-pub data Conflict<K, V> { key: K, refused: Write<V> }
+//
+// `earlier` has the writes that contradict it, oldest first. If no write does so alone, it has a
+// group that do together, of which none can be left out. A write that added nothing isn't named.
+pub data Conflict<K, V> { key: K, refused: Write<V>, earlier: List<Write<V>> }
 
 // The write was refused because it would have added something to a frozen key.
 pub data TooLate<K, V> { key: K, refused: Write<V> }
@@ -27,7 +32,8 @@ pub data NotFrozen {}
 
 Conflict<K: Shown, V> is Shown {
   fn text(self) -> Text {
-    "the write to {@key} by {@refused.source} conflicts with its value"
+    sources = @earlier.map(write => write.source).join(", ")
+    "the write to {@key} by {@refused.source} conflicts with what {sources} wrote"
   }
 }
 
@@ -42,7 +48,7 @@ NotFrozen is Shown {
 }
 
 pub fn LearningMap.new() -> LearningMap<K, V> {
-  LearningMap { values: Map(), frozen_keys: Set(), is_all_frozen: false }
+  LearningMap { values: Map(), history: Map(), frozen_keys: Set(), is_all_frozen: false }
 }
 
 // Joins `value` into the key, and returns whether that added anything. Unlike the map that results,
@@ -53,16 +59,23 @@ pub fn LearningMap.new() -> LearningMap<K, V> {
 pub fn LearningMap.write(edit self, key: read K, take value: V, source: Str) -> ignorable Bool
     fails Conflict<K, V> | TooLate<K, V> {
   if @values.get(key) is some(held) {
-    if held.conflicts_with(value) {
-      fail Conflict<K, V> { key, refused: Write { source, value } }
-    }
-
+    if held.conflicts_with(value) { fail @conflict(key, Write { source, value }) }
     if held.covers(value) { return false }
   }
 
   if @is_frozen(key) { fail TooLate<K, V> { key, refused: Write { source, value } } }
+  if not V.never_conflicts {
+    @history.get_or_insert(key, []).push(Write { source, value })
+  }
+
   if edit @values.get(key) is some(held) { held.join(value) } else { @values.set(key, value) }
   true
+}
+
+fn LearningMap.conflict(self, key: read K, take refused: Write<V>) -> Conflict<K, V> {
+  history = @history.get(key) else panic("a value conflicts, though its type says never_conflicts")
+  earlier = blame.writes_against(history, refused.value)
+  Conflict { key, refused, earlier }
 }
 
 // Stops a key from gaining anything more, so that `get` can read it. If it hasn't been written, it

@@ -1,4 +1,5 @@
 import sim
+import ./helpers { Options }
 import ./joins { Agree, Max, Union }
 
 test "a write is joined with what's there" {
@@ -76,4 +77,41 @@ test "the same writes give the same map in any order, with any repeats" (
   first.freeze_all()
   second.freeze_all()
   expect first.entries() == second.entries()
+}
+
+test "a conflict names the refused write and the one that it contradicts" {
+  var map = LearningMap<Text, Agree<Int>>.new()
+  map.write("port", Agree(80), "ann")
+  map.write("size", Agree(9), "bob")
+  map.write("port", Agree(80), "cy")
+  _ = map.write("port", Agree(443), "dee") catch Conflict(conflict) {
+    expect conflict.key == "port"
+    expect conflict.refused == Write<Agree<Int>> { source: "dee", value: Agree(443) }
+    expect conflict.earlier == [Write<Agree<Int>> { source: "ann", value: Agree(80) }].list()
+    expect "{conflict}" == "the write to port by dee conflicts with what ann wrote"
+    return
+  }
+
+  panic("the write was accepted")
+}
+
+test "a conflict among three writes names all three, and no refused one" {
+  var map = LearningMap<Text, Options>.new()
+  map.write("day", Options { bits: 0b0011 }, "ann")
+  expect map.write("day", Options { bits: 0b1000 }, "refused") fails Conflict { .. }
+  map.write("day", Options { bits: 0b0110 }, "bob")
+  expect map.write("day", Options { bits: 0b0101 }, "cy") fails Conflict {
+    earlier: [Write { source: "ann", .. }, Write { source: "bob", .. }],
+    ..,
+  }
+}
+
+test "repeats, and writes that can't conflict, aren't kept" {
+  var agreed = LearningMap<Int, Agree<Int>>.new(), highest = LearningMap<Int, Max<Int>>.new()
+  for n in 0..100 {
+    agreed.write(0, Agree(1), "worker {n}")
+    highest.write(0, Max(n), "worker {n}")
+  }
+
+  expect agreed.history[0].size == 1 and highest.history.is_empty()
 }
