@@ -1,12 +1,13 @@
 // A map whose values can only gain information, so that the order of writes doesn't matter.
 //
-// Each write is joined with what its key already holds. A key's exact value can be read once the
-// key is frozen.
+// Each write is joined with what its key already holds. A reader can ask for a ticket when keys
+// reach a threshold, and can read a key's exact value once it's frozen.
 
 pub module
 
 import ./blame
 import ./joins { Join }
+import ./thresholds { Thresholds }
 
 pub type LearningMap<K: Key + Owned + Copy, V: Join> {
   values: Map<K, V>,
@@ -14,9 +15,13 @@ pub type LearningMap<K: Key + Owned + Copy, V: Join> {
   history: Map<K, List<Write<V>>>,
   frozen_keys: Set<K>,
   is_all_frozen: Bool,
+  readers: Thresholds<K, V>,
 }
 
 pub type Write<V> = blame.Write<V>
+pub type Level<V> = thresholds.Level<V>
+pub type Threshold = thresholds.Threshold
+pub type Ticket<K, V> = thresholds.Ticket<K, V>
 
 // The write was refused because it contradicts what the key holds.
 //
@@ -48,7 +53,13 @@ NotFrozen is Shown {
 }
 
 pub fn LearningMap.new() -> LearningMap<K, V> {
-  LearningMap { values: Map(), history: Map(), frozen_keys: Set(), is_all_frozen: false }
+  LearningMap {
+    values: Map(),
+    history: Map(),
+    frozen_keys: Set(),
+    is_all_frozen: false,
+    readers: Thresholds.new(),
+  }
 }
 
 // Joins `value` into the key, and returns whether that added anything. Unlike the map that results,
@@ -69,6 +80,7 @@ pub fn LearningMap.write(edit self, key: read K, take value: V, source: Str) -> 
   }
 
   if edit @values.get(key) is some(held) { held.join(value) } else { @values.set(key, value) }
+  @readers.wake(key, @values)
   true
 }
 
@@ -77,6 +89,27 @@ fn LearningMap.conflict(self, key: read K, take refused: Write<V>) -> Conflict<K
   earlier = blame.writes_against(history, refused.value)
   Conflict { key, refused, earlier }
 }
+
+// Registers a threshold on one key. It fires on the first write that brings the key to the level,
+// or at once if the key is already there. Its ticket then waits until it's taken.
+pub fn LearningMap.when(edit self, key: read K, take level: Level<V>) -> Threshold {
+  @when_all([(key, level)])
+}
+
+// Registers a threshold that fires when every one of the keys has reached its level. A key may be
+// listed more than once, and a threshold with no goals fires at once.
+pub fn LearningMap.when_all(edit self, take goals: List<(K, Level<V>)>) -> Threshold {
+  @readers.add(goals, @values)
+}
+
+// Hands over a threshold's ticket, if it has fired and the ticket hasn't been taken.
+pub fn LearningMap.take_ticket(edit self, threshold: Threshold) -> Ticket<K, V>? {
+  @readers.take_ticket(threshold)
+}
+
+// Hands over every ticket that hasn't been taken, in the order that their thresholds were
+// registered.
+pub fn LearningMap.take_tickets(edit self) -> List<Ticket<K, V>> { @readers.take_tickets() }
 
 // Stops a key from gaining anything more, so that `get` can read it. If it hasn't been written, it
 // stays empty. Freezing it again does nothing.

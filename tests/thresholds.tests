@@ -1,0 +1,72 @@
+import learnmap { LearningMap }
+import learnmap/joins { Agree, Max, Union }
+
+test "a threshold fires once, on the first write that satisfies it" {
+  var map = LearningMap<Text, Max<Int>>.new()
+  five = map.when("a", :at_least(Max(5)))
+  map.write("a", Max(4), "ann")
+  map.write("b", Max(9), "ann")
+  expect map.take_ticket(five) is none
+
+  map.write("a", Max(5), "bob")
+  ticket = try map.take_ticket(five)
+  expect ticket.threshold == five and ticket.goals is [("a", :at_least(Max { value: 5 }))]
+
+  map.write("a", Max(6), "cy")
+  expect map.take_ticket(five) is none and map.take_tickets().is_empty()
+}
+
+test "a threshold that's already reached fires at once, even on a frozen key" {
+  var map = LearningMap<Text, Agree<Int>>.new()
+  map.write("a", Agree(1), "ann")
+  map.freeze("a")
+  written = map.when("a", :written)
+  no_goals = map.when_all([])
+  expect map.take_tickets().map(ticket => ticket.threshold) == [written, no_goals].list()
+}
+
+test "a threshold on several keys waits for all of them" {
+  var map = LearningMap<Int, Max<Int>>.new()
+  all = map.when_all([(1, :at_least(Max(1))), (2, :written), (1, :at_least(Max(2)))])
+  for (key, value) in each(
+    [(1, 1), (2, 0), (1, 2)],
+    [(2, 0), (1, 1), (1, 2)],
+    [(1, 1), (1, 2), (2, 0)],
+  ) {
+    expect map.take_ticket(all) is none
+    map.write(key, Max(value), "ann")
+  }
+
+  expect map.take_ticket(all) is not none
+}
+
+fn has_quorum(votes: Union<Text>, size: Int) -> Bool { votes.size() >= size }
+
+test "a threshold can be a test of the value" {
+  var map = LearningMap<Int, Union<Text>>.new()
+  quorum = map.when(7, :passes(has_quorum(_, 2)))
+  map.write(7, Union<Text>(["ann"]), "ann")
+  map.write(7, Union<Text>(["ann"]), "ann")
+  expect map.take_ticket(quorum) is none
+  map.write(7, Union<Text>(["bob"]), "bob")
+  expect map.take_ticket(quorum) is not none
+}
+
+test "a refused write fires nothing" {
+  var map = LearningMap<Text, Agree<Int>>.new()
+  _ = map.when("a", :at_least(Agree(2)))
+  _ = map.when("b", :written)
+  map.write("a", Agree(1), "ann")
+  map.freeze("b")
+  expect map.write("a", Agree(2), "bob") fails learnmap.Conflict { .. }
+  expect map.write("b", Agree(2), "bob") fails learnmap.TooLate { .. }
+  expect map.take_tickets().is_empty()
+}
+
+test "tickets come in the order of registration, and not that of the writes" {
+  var map = LearningMap<Int, Max<Int>>.new()
+  first = map.when(1, :written)
+  second = map.when(2, :written)
+  for key in each([1, 2], [2, 1]) { map.write(key, Max(0), "ann") }
+  expect map.take_tickets().map(ticket => ticket.threshold) == [first, second].list()
+}

@@ -1,0 +1,108 @@
+// Keeps the thresholds that readers have registered, and turns each into a ticket once.
+//
+// A threshold that hasn't fired is parked on just one key, that of a goal which it hasn't met. Only
+// a change to that key can make it fire, so a write never looks at the other keys' thresholds.
+
+import ./joins { Join }
+
+// How far a key has to get: to any value, to one that covers the given one, or to one that passes
+// a test. A test has to keep passing as the value grows, or else the order of writes will matter.
+pub type Level<V> = written | at_least(V) | passes(fn(V) -> Bool)
+
+// Names a threshold. Nothing ties it to one map, so use it only with the map that it came from.
+pub type Threshold { number: Size }
+
+Threshold is Ordered
+
+// Says that all of a threshold's goals were met. It leaves out the values that met them, and the
+// write that did, since those depend on the order of the writes.
+pub type Ticket<K, V> { pub readonly threshold: Threshold, pub readonly goals: List<(K, Level<V>)> }
+
+// `blocker` is the position of the goal on whose key the threshold is parked.
+type Watch<K, V> { goals: List<(K, Level<V>)>, blocker: Size }
+
+pub type Thresholds<K: Key + Owned + Copy, V: Join> {
+  registered: Size,
+  waiting: Map<Threshold, Watch<K, V>>,
+  parked: Map<K, List<Threshold>>,
+  ready: Map<Threshold, Ticket<K, V>>,
+}
+
+pub fn Thresholds.new() -> Thresholds<K, V> {
+  Thresholds { registered: 0, waiting: Map(), parked: Map(), ready: Map() }
+}
+
+pub fn Thresholds.add(edit self, take goals: List<(K, Level<V>)>, values: Map<K, V>) -> Threshold {
+  threshold = Threshold { number: @registered }
+  @registered += 1
+  if find_unmet(goals, 0, values) is some(blocker) {
+    @parked.get_or_insert(goals[blocker].0, []).push(threshold)
+    @waiting[threshold] = Watch { goals, blocker }
+  } else {
+    @ready[threshold] = Ticket { threshold, goals }
+  }
+
+  threshold
+}
+
+// Call this after each change to a key's value. Each threshold that's parked there stays, moves to
+// another of its goals, or fires.
+pub fn Thresholds.wake(edit self, key: read K, values: Map<K, V>) {
+  woken = @parked.swap_remove(key) else return
+  value = values[key]
+  var staying = List<Threshold>()
+  for threshold in woken {
+    watch = @waiting[threshold]
+    if watch.goals[watch.blocker].1.is_reached_by(value) {
+      @advance(threshold, values)
+    } else {
+      staying.push(threshold)
+    }
+  }
+
+  if not staying.is_empty() { @parked.get_or_insert(key, []).append(staying) }
+}
+
+fn Thresholds.advance(edit self, threshold: Threshold, values: Map<K, V>) {
+  edit watch = @waiting[threshold]
+  if find_unmet(watch.goals, watch.blocker, values) is some(blocker) {
+    watch.blocker = blocker
+    @parked.get_or_insert(watch.goals[blocker].0, []).push(threshold)
+  } else {
+    fired = @waiting.swap_remove(threshold) else panic("it was just found")
+    @ready[threshold] = Ticket { threshold, goals: fired.goals }
+  }
+}
+
+pub fn Thresholds.take_ticket(edit self, threshold: Threshold) -> Ticket<K, V>? {
+  @ready.swap_remove(threshold)
+}
+
+pub fn Thresholds.take_tickets(edit self) -> List<Ticket<K, V>> {
+  var tickets = List<Ticket<K, V>>()
+  for (_, ticket) in take replace(edit @ready, Map()).into_list() { tickets.push(ticket) }
+  tickets.sort_by_int(ticket => ticket.threshold.number)
+  tickets
+}
+
+// Starting from the last goal that blocked a threshold saves passing those before it again and
+// again. They're only tested once more at the end, in case a reader's test has stopped passing.
+fn find_unmet<K: Key, V: Join>(goals: [(K, Level<V>)], start: Size, values: Map<K, V>) -> Size? {
+  for at in start..goals.size {
+    if not is_met(goals[at], values) { return at }
+  }
+
+  goals[..start].find_where(goal => not is_met(goal, values))
+}
+
+fn is_met<K: Key, V: Join>(goal: (K, Level<V>), values: Map<K, V>) -> Bool {
+  values.get(goal.0) is some(value) and goal.1.is_reached_by(value)
+}
+
+fn Level.is_reached_by<V: Join>(self, value: V) -> Bool {
+  match self {
+    :written => true
+    :at_least(floor) => value.covers(floor)
+    :passes(test) => test(value)
+  }
+}
