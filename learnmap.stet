@@ -21,6 +21,7 @@ pub type LearningMap<K: Key + Owned + Copy, V: Join> {
 pub type Write<V> = blame.Write<V>
 pub type Level<V> = thresholds.Level<V>
 pub type Threshold = thresholds.Threshold
+pub type Status = thresholds.Status
 pub type Ticket<K, V> = thresholds.Ticket<K, V>
 
 // The write was refused because it contradicts what the key holds.
@@ -110,6 +111,13 @@ pub fn LearningMap.take_ticket(edit self, threshold: Threshold) -> Ticket<K, V>?
 // Hands over every ticket that hasn't been taken, in the order that their thresholds were
 // registered.
 pub fn LearningMap.take_tickets(edit self) -> List<Ticket<K, V>> { @readers.take_tickets() }
+
+// Tells a reader whether it's worth waiting. A threshold is `unreachable` once one of its keys is
+// frozen short of its level, or holds a value that conflicts with it. One that's `waiting` may be
+// hopeless for another reason, such as a test that nothing passes.
+pub fn LearningMap.status(self, threshold: Threshold) -> Status {
+  @readers.status(threshold, @values, key => @is_frozen(key))
+}
 
 // Stops a key from gaining anything more, so that `get` can read it. If it hasn't been written, it
 // stays empty. Freezing it again does nothing.

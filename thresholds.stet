@@ -18,6 +18,10 @@ Threshold is Ordered
 // write that did, since those depend on the order of the writes.
 pub type Ticket<K, V> { pub readonly threshold: Threshold, pub readonly goals: List<(K, Level<V>)> }
 
+// A threshold is `unreachable` if no write could make it fire. It's `ready` once it has fired, and
+// `taken` once its ticket has been handed over.
+pub type Status = waiting | unreachable | ready | taken
+
 // `blocker` is the position of the goal on whose key the threshold is parked.
 type Watch<K, V> { goals: List<(K, Level<V>)>, blocker: Size }
 
@@ -83,6 +87,24 @@ pub fn Thresholds.take_tickets(edit self) -> List<Ticket<K, V>> {
   for (_, ticket) in take replace(edit @ready, Map()).into_list() { tickets.push(ticket) }
   tickets.sort_by_int(ticket => ticket.threshold.number)
   tickets
+}
+
+pub fn Thresholds.status(
+  self,
+  threshold: Threshold,
+  values: Map<K, V>,
+  is_frozen: fn(K) -> Bool,
+) -> Status {
+  if @ready.has(threshold) { return :ready }
+  watch = @waiting.get(threshold) else return :taken
+  for goal in watch.goals {
+    if is_frozen(goal.0) and not is_met(goal, values) { return :unreachable }
+    if goal.1 is :at_least(floor) and values.get(goal.0) is some(value) {
+      if value.conflicts_with(floor) { return :unreachable }
+    }
+  }
+
+  :waiting
 }
 
 // Starting from the last goal that blocked a threshold saves passing those before it again and

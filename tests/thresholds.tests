@@ -70,3 +70,26 @@ test "tickets come in the order of registration, and not that of the writes" {
   for key in each([1, 2], [2, 1]) { map.write(key, Max(0), "ann") }
   expect map.take_tickets().map(ticket => ticket.threshold) == [first, second].list()
 }
+
+test "freezing a key that has reached its level doesn't stop a threshold" {
+  var map = LearningMap<Int, Max<Int>>.new()
+  both = map.when_all([(1, :written), (2, :written)])
+  map.write(2, Max(0), "ann")
+  map.freeze(2)
+  expect map.status(both) == :waiting
+  map.write(1, Max(0), "ann")
+  map.freeze_all()
+  expect map.status(both) == :ready
+  _ = map.take_ticket(both)
+  expect map.status(both) == :taken
+}
+
+test "a reader can tell when a threshold will never fire" {
+  var map = LearningMap<Int, Agree<Int>>.new()
+  frozen_short = map.when_all([(1, :written), (2, :written)])
+  contradicted = map.when(3, :at_least(Agree(5)))
+  map.freeze(2)
+  expect map.status(frozen_short) == :unreachable and map.status(contradicted) == :waiting
+  map.write(3, Agree(6), "ann")
+  expect map.status(contradicted) == :unreachable
+}
