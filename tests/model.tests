@@ -1,0 +1,202 @@
+// Compares the map with a model that's written from the spec's words. The model keeps a log of the
+// writes that it accepted, and works everything out again from that at each step.
+
+import learnmap { Conflict, LearningMap, Level, Threshold, TooLate }
+import learnmap/joins { Join }
+
+type Place = left | middle | right
+type Bits = u8 where 1 <= it <= 15
+
+// The options that are still possible, one to a bit. This both grows and conflicts.
+data Options { bits: u8 }
+
+Options is Join {
+  fn join(edit self, other: Options) { @bits &= other.bits }
+  fn conflicts_with(self, other: Options) -> Bool { (@bits & other.bits) == 0 }
+}
+
+// `exactly` is a test that can stop passing, which a reader isn't meant to use, but could.
+type Wish = anything | within(Bits) | exactly(Bits)
+
+type Step =
+  | write(Place, Bits)
+  | writes(List<(Place, Bits)>)
+  | register(List<(Place, Wish)>)
+  | take_one(u8)
+  | take_all
+  | freeze(Place)
+  | freeze_all
+
+data Entry { place: Place, bits: u8, source: Text }
+data Reader { threshold: Threshold, wishes: List<(Place, Wish)>, has_fired: Bool, is_taken: Bool }
+data Model { log: List<Entry> = [], frozen: List<Place> = [], readers: List<Reader> = [] }
+
+type Subject = LearningMap<Place, Options>
+
+fn Model.value(self, place: Place) -> u8? {
+  var value: u8? = none
+  for entry in @log {
+    if entry.place == place { value = (value else 0xff) & entry.bits }
+  }
+
+  value
+}
+
+fn Model.grants(self, place: Place, wish: Wish) -> Bool {
+  value = @value(place) else return false
+  match wish {
+    :anything => true
+    :within(bits) => (value & ~bits) == 0
+    :exactly(bits) => value == bits
+  }
+}
+
+fn Model.fire(edit self) {
+  for at in 0..@readers.size {
+    if @readers[at].wishes.all(((place, wish)) => @grants(place, wish)) {
+      @readers[at].has_fired = true
+    }
+  }
+}
+
+fn Model.is_hopeless(self, place: Place, wish: Wish) -> Bool {
+  if @frozen.has(place) and not @grants(place, wish) { return true }
+  wish is :within(bits) and @value(place) is some(value) and (value & bits) == 0
+}
+
+fn is_exactly(value: Options, bits: u8) -> Bool { value.bits == bits }
+
+fn level(wish: Wish) -> Level<Options> {
+  match wish {
+    :anything => :written
+    :within(bits) => :at_least(Options { bits })
+    :exactly(bits) => :passes(is_exactly(_, bits))
+  }
+}
+
+fn write(edit map: Subject, edit model: Model, place: Place, bits: u8) {
+  source = "write {model.log.size}"
+  before = model.value(place)
+  after = (before else 0xff) & bits
+  was_added = map.write(place, Options { bits }, source) catch refusal {
+    match refusal {
+      Conflict(conflict) => {
+        expect after == 0 and conflict.key == place
+        expect conflict.refused.source == source and conflict.refused.value.bits == bits
+        var common = bits
+        for named in conflict.earlier {
+          expect model.log.has(Entry { place, bits: named.value.bits, source: named.source })
+          common &= named.value.bits
+        }
+
+        expect common == 0
+      }
+      TooLate(late) => {
+        expect after != 0 and model.frozen.has(place) and before != after
+        expect late.key == place and late.refused.source == source
+      }
+    }
+
+    return
+  }
+
+  expect after != 0 and was_added == (before != after)
+  expect not (was_added and model.frozen.has(place))
+  model.log.push(Entry { place, bits, source })
+  model.fire()
+}
+
+fn take_step(edit map: Subject, edit model: Model, step: Step) {
+  match step {
+    :write(place, bits) => write(edit map, edit model, place, bits)
+    :writes(batch) => for (place, bits) in batch {
+      write(edit map, edit model, place, bits)
+      compare(map, model)
+    }
+    :register(wishes) => {
+      threshold = map.when_all(wishes.map(((place, wish)) => (place, level(wish))))
+      expect model.readers.all(reader => reader.threshold != threshold)
+      model.readers.push(Reader { threshold, wishes, has_fired: false, is_taken: false })
+      model.fire()
+    }
+    :take_one(pick) => if not model.readers.is_empty() {
+      edit reader = model.readers[Int(pick) % model.readers.size]
+      ticket = map.take_ticket(reader.threshold)
+      expect (ticket is not none) == (reader.has_fired and not reader.is_taken)
+      if ticket is some(handed) {
+        expect handed.threshold == reader.threshold
+        expect handed.goals == reader.wishes.map(((place, wish)) => (place, level(wish)))
+      }
+
+      reader.is_taken = reader.has_fired
+    }
+    :take_all => {
+      due = model.readers.filter(reader => reader.has_fired and not reader.is_taken)
+      expect map.take_tickets().map(ticket => ticket.threshold) == due.map(each => each.threshold)
+      for edit reader in model.readers { reader.is_taken = reader.has_fired }
+    }
+    :freeze(place) => {
+      map.freeze(place)
+      model.frozen.push(place)
+    }
+    :freeze_all => {
+      map.freeze_all()
+      model.frozen.extend(Place.all)
+    }
+  }
+}
+
+fn compare(map: Subject, model: Model) {
+  var frozen = copy map
+  frozen.freeze_all()
+  for place in Place.all {
+    expect frozen.get(place)?.bits == model.value(place)
+    if model.frozen.has(place) {
+      expect map.get(place)?.bits == model.value(place)
+    } else {
+      expect map.get(place) fails learnmap.NotFrozen {}
+    }
+  }
+
+  for reader in model.readers {
+    is_hopeless = reader.wishes.any(((place, wish)) => model.is_hopeless(place, wish))
+    expect map.status(reader.threshold) == expected_status(reader, is_hopeless)
+  }
+}
+
+fn expected_status(reader: Reader, is_hopeless: Bool) -> learnmap.Status {
+  if reader.is_taken { return :taken }
+  if reader.has_fired { return :ready }
+  if is_hopeless { :unreachable } else { :waiting }
+}
+
+fn run(steps: [Step]) {
+  var map = Subject.new(), model = Model {}
+  for step in steps {
+    take_step(edit map, edit model, step)
+    compare(map, model)
+  }
+}
+
+test "the map agrees with the model" (steps: List<Step>) { run(steps) }
+
+// In the test above, an early freeze often stops the thresholds from getting anywhere.
+test "they agree when readers come first and nothing is frozen" (
+  readers: List<[(Place, Wish); 3]>,
+  writes: List<(Place, u8)>,
+) {
+  // Each write rules out at most one option, so that values grow slowly.
+  run(
+    readers.map(wishes => Step.register(wishes.list()))
+      + writes.map(((place, n)) => Step.write(place, Bits(15 & ~(u8(1) << (n % 5)))))
+  )
+}
+
+test "a test that has stopped passing holds its threshold back" {
+  run([
+    :register([(:left, :exactly(3)), (:right, :anything)]),
+    :write(:left, 3),
+    :write(:left, 1),
+    :write(:right, 1),
+  ])
+}
