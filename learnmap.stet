@@ -119,16 +119,21 @@ pub fn LearningMap.status(self, threshold: Threshold) -> Status {
   @readers.status(threshold, @values, key => @is_frozen(key))
 }
 
-// Stops a key from gaining anything more, so that `get` can read it. If it hasn't been written, it
-// stays empty. Freezing it again does nothing.
-pub fn LearningMap.freeze(edit self, key: read K) { @frozen_keys.add(key) }
+// Stops a key from gaining anything more, and returns a copy of its exact value. If it hasn't been
+// written, it stays empty. Freezing it again changes nothing.
+pub fn LearningMap.freeze(edit self, key: read K) -> ignorable V? {
+  @frozen_keys.add(key)
+  value = try @values.get(key)
+  value
+}
 
 // Freezes every key, including those that haven't been written.
 pub fn LearningMap.freeze_all(edit self) { @is_all_frozen = true }
 
 pub fn LearningMap.is_frozen(self, key: read K) -> Bool { @is_all_frozen or @frozen_keys.has(key) }
 
-// Returns a frozen key's exact value, or none if it was never written.
+// Lends a frozen key's exact value, or returns none if it was never written. A port can't lend, so
+// tasks that share a map read it with `freeze`.
 pub fn LearningMap.get(self, key: read K) -> read V? fails NotFrozen {
   if not @is_frozen(key) { fail NotFrozen {} }
   @values.get(key)

@@ -7,7 +7,7 @@ test "a write is joined with what's there" {
   expect map.write("a", Max(3), "ann")
   expect map.write("a", Max(7), "bob")
   expect not map.write("a", Max(5), "cy")
-  map.freeze("a")
+  expect map.freeze("a") == Max(7)
   expect map.get("a") == Max(7)
 }
 

@@ -136,7 +136,7 @@ fn take_step(edit map: Subject, edit model: Model, step: Step) {
       for edit reader in model.readers { reader.is_taken = reader.has_fired }
     }
     :freeze(place) => {
-      map.freeze(place)
+      expect map.freeze(place)?.bits == model.value(place)
       model.frozen.push(place)
     }
     :freeze_all => {
