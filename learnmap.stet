@@ -24,29 +24,31 @@ pub type Threshold = thresholds.Threshold
 pub type Status = thresholds.Status
 pub type Ticket<K, V> = thresholds.Ticket<K, V>
 
-// The write was refused because it contradicts what the key holds.
+// What came of a write. Only `added` changes the map.
 //
-// `earlier` has the writes that contradict it, oldest first. If no write does so alone, it has a
-// group that do together, of which none can be left out. A write that added nothing isn't named.
-pub data Conflict<K, V> { key: K, refused: Write<V>, earlier: List<Write<V>> }
+// A `conflict` has the earlier writes that contradict this one, oldest first. If no write does so
+// alone, it has a group that do together, of which none can be left out. A write that added nothing
+// isn't named.
+pub type Outcome<V> = added | already_known | conflict(List<Write<V>>) | too_late
 
-// The write was refused because it would have added something to a frozen key.
-pub data TooLate<K, V> { key: K, refused: Write<V> }
+// The write by `source` contradicts those by `earlier`. This and TooLate hold text, and not a K or
+// a V, because a function can't pass on one generic failure from two types of map.
+pub data Conflict { key: Text, source: Text, earlier: List<Text> }
+
+// The write by `source` would have added something to a frozen key.
+pub data TooLate { key: Text, source: Text }
 
 // The value can't be read yet, because it could still change.
 pub data NotFrozen {}
 
-Conflict<K: Shown, V> is Shown {
+Conflict is Shown {
   fn text(self) -> Text {
-    sources = @earlier.map(write => write.source).join(", ")
-    "the write to {@key} by {@refused.source} conflicts with what {sources} wrote"
+    "the write to {@key} by {@source} conflicts with what {@earlier.join(", ")} wrote"
   }
 }
 
-TooLate<K: Shown, V> is Shown {
-  fn text(self) -> Text {
-    "the write to {@key} by {@refused.source} adds to a frozen key"
-  }
+TooLate is Shown {
+  fn text(self) -> Text { "the write to {@key} by {@source} adds to a frozen key" }
 }
 
 NotFrozen is Shown {
@@ -64,31 +66,45 @@ pub fn LearningMap.new() -> LearningMap<K, V> {
 }
 
 // Joins `value` into the key, and returns whether that added anything. Unlike the map that results,
-// that answer depends on the order of the writes.
+// that answer depends on the order of the writes. `source` is what a conflict will call this write.
 //
 // A write that's refused changes nothing. One that contradicts a frozen key is a Conflict, as it
 // would have been before the freeze.
-pub fn LearningMap.write(edit self, key: read K, take value: V, source: Str) -> ignorable Bool
-    fails Conflict<K, V> | TooLate<K, V> {
+pub fn LearningMap.write<K: Key + Owned + Copy + Shown, V: Join>(
+  edit self,
+  key: read K,
+  take value: V,
+  source: Str,
+) -> ignorable Bool fails Conflict | TooLate {
+  match @try_write(key, value, source) {
+    :added => true
+    :already_known => false
+    :conflict(earlier) => {
+      fail Conflict { key: "{key}", source, earlier: earlier.map(write => write.source) }
+    }
+    :too_late => fail TooLate { key: "{key}", source }
+  }
+}
+
+// The same as `write`, but it returns a refusal, with the values of the writes that it names.
+pub fn LearningMap.try_write(edit self, key: read K, take value: V, source: Str) -> Outcome<V> {
   if @values.get(key) is some(held) {
-    if held.conflicts_with(value) { fail @conflict(key, Write { source, value }) }
-    if held.covers(value) { return false }
+    if held.conflicts_with(value) {
+      history = @history.get(key) else panic("values conflict, but their type says never_conflicts")
+      return :conflict(blame.writes_against(history, value))
+    }
+
+    if held.covers(value) { return :already_known }
   }
 
-  if @is_frozen(key) { fail TooLate<K, V> { key, refused: Write { source, value } } }
+  if @is_frozen(key) { return :too_late }
   if not V.never_conflicts {
     @history.get_or_insert(key, []).push(Write { source, value })
   }
 
   if edit @values.get(key) is some(held) { held.join(value) } else { @values.set(key, value) }
   @readers.wake(key, @values)
-  true
-}
-
-fn LearningMap.conflict(self, key: read K, take refused: Write<V>) -> Conflict<K, V> {
-  history = @history.get(key) else panic("a value conflicts, though its type says never_conflicts")
-  earlier = blame.writes_against(history, refused.value)
-  Conflict { key, refused, earlier }
+  :added
 }
 
 // Registers a threshold on one key. It fires on the first write that brings the key to the level,

@@ -27,10 +27,7 @@ test "a frozen key accepts only writes that add nothing" {
   map.write("a", Union([1, 2]), "ann")
   map.freeze("a")
   expect not map.write("a", Union([2]), "bob")
-  expect map.write("a", Union([2, 3]), "cy") fails TooLate {
-    key: "a",
-    refused: Write { source: "cy", .. },
-  }
+  expect map.write("a", Union([2, 3]), "cy") fails TooLate { key: "a", source: "cy" }
 
   expect map.get("a") == Union([1, 2])
   expect map.write("b", Union([3]), "cy")
@@ -84,16 +81,20 @@ test "a conflict names the refused write and the one that it contradicts" {
   map.write("port", Agree(80), "ann")
   map.write("size", Agree(9), "bob")
   map.write("port", Agree(80), "cy")
-  _ = map.write("port", Agree(443), "dee") catch Conflict(conflict) {
-    expect conflict.key == "port"
-    expect conflict.refused == Write<Agree<Int>> { source: "dee", value: Agree(443) }
-    expect conflict.earlier == [Write<Agree<Int>> { source: "ann", value: Agree(80) }].list()
-    expect "{conflict}" == "the write to port by dee conflicts with what ann wrote"
-    return
+  expect map.write("port", Agree(443), "dee") fails Conflict {
+    key: "port",
+    source: "dee",
+    earlier: ["ann"],
   }
 
-  panic("the write was accepted")
+  expect map.try_write("port", Agree(443), "dee")
+    is :conflict([Write { source: "ann", value: Agree { value: 80 } }])
 }
+
+expect "{Conflict { key: "port", source: "dee", earlier: ["ann", "bob"] }}"
+  == "the write to port by dee conflicts with what ann, bob wrote"
+
+expect "{TooLate { key: "port", source: "dee" }}" == "the write to port by dee adds to a frozen key"
 
 test "a conflict among three writes names all three, and no refused one" {
   var map = LearningMap<Text, Options>.new()
@@ -101,7 +102,7 @@ test "a conflict among three writes names all three, and no refused one" {
   expect map.write("day", Options { bits: 0b1000 }, "refused") fails Conflict { .. }
   map.write("day", Options { bits: 0b0110 }, "bob")
   expect map.write("day", Options { bits: 0b0101 }, "cy") fails Conflict {
-    earlier: [Write { source: "ann", .. }, Write { source: "bob", .. }],
+    earlier: ["ann", "bob"],
     ..,
   }
 }
@@ -115,3 +116,12 @@ test "repeats, and writes that can't conflict, aren't kept" {
 
   expect agreed.history[0].size == 1 and highest.history.is_empty()
 }
+
+fn write_to_two_types_of_map() {
+  var highest = LearningMap<Int, Max<Int>>.new(), agreed = LearningMap<Text, Agree<Int>>.new()
+  highest.write(1, Max(1), "ann")
+  agreed.write("a", Agree(1), "ann")
+  agreed.write("a", Agree(2), "bob")
+}
+
+expect write_to_two_types_of_map() fails Conflict { source: "bob", .. }

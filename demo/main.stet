@@ -1,7 +1,7 @@
 // Friends reply about when they're free to meet, in no fixed order and sometimes twice. Each day's
 // window of time narrows as the replies come in, and the plan is the same in any order.
 
-import learnmap { Conflict, LearningMap, TooLate }
+import learnmap { LearningMap }
 import learnmap/joins { Join }
 
 // The hours that suit everyone who has replied so far.
@@ -34,13 +34,12 @@ const replies: List<Reply> = [
 fn record(edit calendar: Calendar, reply: Reply) {
   window = Window { from: reply.from, until: reply.until }
   Console.print("  {reply.name} is free on {reply.day}, {window}")
-  _ = calendar.write(reply.day, window, reply.name) catch refusal {
-    match refusal {
-      Conflict(conflict) => for write in conflict.earlier {
-        Console.print("    refused: {write.source} can only do {write.value}")
-      }
-      TooLate(late) => Console.print("    refused: {late.key} is already settled")
+  match calendar.try_write(reply.day, window, reply.name) {
+    :added | :already_known => {}
+    :conflict(earlier) => for write in earlier {
+      Console.print("    refused: {write.source} can only do {write.value}")
     }
+    :too_late => Console.print("    refused: {reply.day} is already settled")
   }
 }
 

@@ -7,7 +7,7 @@ test "a Window obeys the laws of a join" {
     for until in from + 1..=5 { windows.push(Window { from, until }) }
   }
 
-  laws.check(windows)
+  expect laws.check(windows) == ()
 }
 
 test "the demo reaches the same plan in both orders" {

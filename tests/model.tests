@@ -1,7 +1,7 @@
 // Compares the map with a model that's written from the spec's words. The model keeps a log of the
 // writes that it accepted, and works everything out again from that at each step.
 
-import learnmap { Conflict, LearningMap, Level, Threshold, TooLate }
+import learnmap { LearningMap, Level, Threshold }
 import learnmap/joins { Join }
 
 type Place = left | middle | right
@@ -78,30 +78,25 @@ fn write(edit map: Subject, edit model: Model, place: Place, bits: u8) {
   source = "write {model.log.size}"
   before = model.value(place)
   after = (before else 0xff) & bits
-  was_added = map.write(place, Options { bits }, source) catch refusal {
-    match refusal {
-      Conflict(conflict) => {
-        expect after == 0 and conflict.key == place
-        expect conflict.refused.source == source and conflict.refused.value.bits == bits
-        var common = bits
-        for named in conflict.earlier {
-          expect model.log.has(Entry { place, bits: named.value.bits, source: named.source })
-          common &= named.value.bits
-        }
+  match map.try_write(place, Options { bits }, source) {
+    :added => expect after != 0 and before != after and not model.frozen.has(place)
+    :already_known => expect before == after
+    :conflict(earlier) => {
+      var common = bits
+      for named in earlier {
+        expect model.log.has(Entry { place, bits: named.value.bits, source: named.source })
+        common &= named.value.bits
+      }
 
-        expect common == 0
-      }
-      TooLate(late) => {
-        expect after != 0 and model.frozen.has(place) and before != after
-        expect late.key == place and late.refused.source == source
-      }
+      expect after == 0 and common == 0
+      return
     }
-
-    return
+    :too_late => {
+      expect after != 0 and before != after and model.frozen.has(place)
+      return
+    }
   }
 
-  expect after != 0 and was_added == (before != after)
-  expect not (was_added and model.frozen.has(place))
   model.log.push(Entry { place, bits, source })
   model.fire()
 }

@@ -41,7 +41,7 @@ test "of workers who disagree, one wins and the others are told which" {
     blamed = simulate(() => tasks.map([0, 1, 2], worker => {
       _ = tasks.yield_now()
       _ = Facts.write("port", Agree(worker), "{worker}") catch Conflict(conflict) {
-        return conflict.earlier.map(write => write.source).join(" ")
+        return conflict.earlier.join(" ")
       }
 
       "won"
