@@ -1,0 +1,77 @@
+// Runs large inputs through the map, in the shapes that a careless design makes quadratic.
+
+import learnmap { Conflict, LearningMap, Level }
+import learnmap/joins { Agree, Join, Max, Union }
+
+const count = 1_000_000
+
+fn check(is_right: Bool) {
+  if not is_right { panic("wrong answer") }
+}
+
+fn many_keys() {
+  var map = LearningMap<Int, Agree<Int>>.new()
+  for key in 0..count { _ = map.when(key, :written) }
+  for n in 0..2 * count { map.write(n % count, Agree(n % count), "worker") }
+  check(map.take_tickets().size == count)
+  map.freeze_all()
+  check(map.entries().size == count)
+}
+
+fn one_large_union() {
+  var map = LearningMap<Int, Union<Int>>.new()
+  complete = map.when(0, :at_least(Union(List.filled_by(count, n => n))))
+  for n in 0..count { map.write(0, Union([n]), "worker") }
+  check(map.take_ticket(complete) is not none and map.freeze(0)?.size() == count)
+}
+
+fn one_threshold_on_many_keys() {
+  var map = LearningMap<Int, Max<Int>>.new()
+  all = map.when_all(List.filled_by(count, key => (key, Level<Max<Int>>.written)))
+  for key in 0..count { map.write(key, Max(key), "worker") }
+  check(map.take_ticket(all) is not none)
+}
+
+// This one is quadratic: each write tests every threshold that's waiting on its key.
+fn many_thresholds_on_one_key() {
+  var map = LearningMap<Int, Max<Int>>.new()
+  for n in 0..10_000 { _ = map.when(0, :at_least(Max(n))) }
+  for n in 0..10_000 {
+    map.write(0, Max(n), "worker")
+    check(map.take_tickets().size == 1)
+  }
+}
+
+// Sets that may not have both a number and its negative.
+data Signs { seen: Set<Int> }
+
+Signs is Join {
+  fn join(edit self, other: Signs) { @seen.add_all(other.seen) }
+  fn conflicts_with(self, other: Signs) -> Bool { other.seen.any(n => @seen.has(-n)) }
+  fn covers(self, other: Signs) -> Bool { @seen.has_all(other.seen) }
+}
+
+fn conflict_with_a_long_history() {
+  var map = LearningMap<Int, Signs>.new()
+  for n in 1..=count { map.write(0, Signs { seen: Set.of([n]) }, "{n}") }
+  _ = map.write(0, Signs { seen: Set.of([-7]) }, "last") catch Conflict(conflict) {
+    check(conflict.earlier.size == 1 and conflict.earlier[0] == "7")
+    return
+  }
+
+  panic("the write was accepted")
+}
+
+fn timed<E>(name: Str, work: fn() fails E) fails E {
+  start = Clock.monotonic()
+  work()
+  Console.print("{name}: {(Clock.monotonic() - start).ms()} ms")
+}
+
+fn main() {
+  timed("many keys", many_keys)
+  timed("one large union", one_large_union)
+  timed("one threshold on many keys", one_threshold_on_many_keys)
+  timed("many thresholds on one key", many_thresholds_on_one_key)
+  timed("a conflict with a long history", conflict_with_a_long_history)
+}
