@@ -24,6 +24,8 @@ pub trait Join: Owned + Copy + Equal {
 
 // Returns the join of two values, or none if they conflict.
 pub fn joined<V: Join>(first: V, second: V) -> V? {
+  claim (result is none) == first.conflicts_with(second)
+
   if first.conflicts_with(second) { return none }
   var both = first
   both.join(second)
@@ -95,6 +97,12 @@ pub Union<T> is Join {
   fn join(edit self, other: Union<T>) { @members.add_all(other.members) }
 
   fn covers(self, other: Union<T>) -> Bool {
+    claim result == @members.has_all(other.members)
+
+    proof if @members.has_all(other.members) {
+      pigeonhole(other.members.keys(), member => member, @members.keys())
+    }
+
     // Comparing sizes first keeps a large threshold cheap to test until it's nearly reached.
     other.members.size <= @members.size and @members.has_all(other.members)
   }

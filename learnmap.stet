@@ -6,7 +6,7 @@
 pub module
 
 import ./blame
-import ./joins { Join }
+import ./joins { Join, joined }
 import ./thresholds { Thresholds }
 
 pub type LearningMap<K: Key + Owned + Copy, V: Join> {
@@ -17,6 +17,11 @@ pub type LearningMap<K: Key + Owned + Copy, V: Join> {
   is_all_frozen: Bool,
   readers: Thresholds<K, V>,
 }
+  // A frozen key stays frozen, and its value never changes.
+  claim every pub method { @keeps_frozen_keys(old self) }
+
+  // Only a write changes a value.
+  claim every pub method except [write, try_write] { identical(@values, old @values) }
 
 pub type Write<V> = blame.Write<V>
 pub type Level<V> = thresholds.Level<V>
@@ -56,6 +61,8 @@ NotFrozen is Shown {
 }
 
 pub fn LearningMap.new() -> LearningMap<K, V> {
+  claim every key: K { result.held(key) is none and not result.is_frozen(key) }
+
   LearningMap {
     values: Map(),
     history: Map(),
@@ -76,6 +83,23 @@ pub fn LearningMap.write<K: Key + Owned + Copy + Shown, V: Join>(
   take value: V,
   source: Str,
 ) -> ignorable Bool fails Conflict | TooLate {
+  spec before = (old self).held(key)
+  spec is_conflict = before is some(known) and known.conflicts_with(old value)
+  spec is_news = not (before is some(known) and known.covers(old value))
+
+  claim fails == (is_conflict or (is_news and (old self).is_frozen(key)))
+  claim if is_conflict { fails Conflict }
+  claim if succeeds { result == is_news }
+  claim if succeeds and is_news {
+    identical(@held(key), if before is some(known) { joined(known, old value) } else { old value })
+  } else {
+    identical(self, old self)
+  }
+
+  claim every other: K {
+    other == key or identical(@held(other), (old self).held(other))
+  }
+
   match @try_write(key, value, source) {
     :added => true
     :already_known => false
@@ -88,6 +112,29 @@ pub fn LearningMap.write<K: Key + Owned + Copy + Shown, V: Join>(
 
 // The same as `write`, but it returns a refusal, with the values of the writes that it names.
 pub fn LearningMap.try_write(edit self, key: read K, take value: V, source: Str) -> Outcome<V> {
+  spec before = (old self).held(key)
+  spec is_conflict = before is some(known) and known.conflicts_with(old value)
+  spec is_news = not (before is some(known) and known.covers(old value))
+
+  claim match result {
+    :conflict(_) => is_conflict
+    :already_known => not is_conflict and not is_news
+    :too_late => not is_conflict and is_news and @is_frozen(key)
+    :added => not is_conflict and is_news and not @is_frozen(key)
+  }
+
+  claim if result is :added {
+    identical(@held(key), if before is some(known) { joined(known, old value) } else { old value })
+  } else {
+    identical(self, old self)
+  }
+
+  claim every other: K {
+    other == key or identical(@held(other), (old self).held(other))
+  }
+
+  claim every each: K { @is_frozen(each) == (old self).is_frozen(each) }
+
   if @values.get(key) is some(held) {
     if held.conflicts_with(value) {
       history = @history.get(key) else panic("values conflict, but their type says never_conflicts")
@@ -138,19 +185,31 @@ pub fn LearningMap.status(self, threshold: Threshold) -> Status {
 // Stops a key from gaining anything more, and returns a copy of its exact value. If it hasn't been
 // written, it stays empty. Freezing it again changes nothing.
 pub fn LearningMap.freeze(edit self, key: read K) -> ignorable V? {
+  claim identical(result, @held(key))
+  claim every each: K {
+    @is_frozen(each) == (each == key or (old self).is_frozen(each))
+  }
+
   @frozen_keys.add(key)
   value = try @values.get(key)
   value
 }
 
 // Freezes every key, including those that haven't been written.
-pub fn LearningMap.freeze_all(edit self) { @is_all_frozen = true }
+pub fn LearningMap.freeze_all(edit self) {
+  claim every key: K { @is_frozen(key) }
+
+  @is_all_frozen = true
+}
 
 pub fn LearningMap.is_frozen(self, key: read K) -> Bool { @is_all_frozen or @frozen_keys.has(key) }
 
 // Lends a frozen key's exact value, or returns none if it was never written. A port can't lend, so
 // tasks that share a map read it with `freeze`.
 pub fn LearningMap.get(self, key: read K) -> read V? fails NotFrozen {
+  claim succeeds == @is_frozen(key)
+  claim if succeeds { identical(result, @held(key)) }
+
   if not @is_frozen(key) { fail NotFrozen {} }
   @values.get(key)
 }
@@ -169,4 +228,15 @@ pub fn LearningMap.entries<K: Key + Owned + Copy + Ordered, V: Join>(self) -> Li
 pub fn LearningMap.unordered(self) -> Map<K, V> fails NotFrozen {
   if not @is_all_frozen { fail NotFrozen {} }
   @values
+}
+
+// The claims above are written in terms of these definitions, which are never compiled.
+
+// A key's value, whether or not it's frozen.
+pub spec fn LearningMap.held(self, key: K) -> V? { @values.get(key) }
+
+pub spec fn LearningMap.keeps_frozen_keys(self, before: LearningMap<K, V>) -> Bool {
+  every key: K {
+    if before.is_frozen(key) { @is_frozen(key) and identical(@held(key), before.held(key)) }
+  }
 }

@@ -42,19 +42,19 @@ fn many_thresholds_on_one_key() {
   }
 }
 
-// Sets that may not have both a number and its negative.
+// Sets that may not have both a number and its complement.
 data Signs { seen: Set<Int> }
 
 Signs is Join {
   fn join(edit self, other: Signs) { @seen.add_all(other.seen) }
-  fn conflicts_with(self, other: Signs) -> Bool { other.seen.any(n => @seen.has(-n)) }
+  fn conflicts_with(self, other: Signs) -> Bool { other.seen.any(n => @seen.has(~n)) }
   fn covers(self, other: Signs) -> Bool { @seen.has_all(other.seen) }
 }
 
 fn conflict_with_a_long_history() {
   var map = LearningMap<Int, Signs>.new()
   for n in 1..=count { map.write(0, Signs { seen: Set.of([n]) }, "{n}") }
-  _ = map.write(0, Signs { seen: Set.of([-7]) }, "last") catch Conflict(conflict) {
+  _ = map.write(0, Signs { seen: Set.of([~7]) }, "last") catch Conflict(conflict) {
     check(conflict.earlier.size == 1 and conflict.earlier[0] == "7")
     return
   }
