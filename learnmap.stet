@@ -7,7 +7,7 @@ pub module
 
 import ./blame
 import ./joins { Join, joined }
-import ./thresholds { Thresholds }
+import ./thresholds { Thresholds, next_stage, stage_for }
 
 pub type LearningMap<K: Key + Owned + Copy, V: Join> {
   values: Map<K, V>,
@@ -20,8 +20,16 @@ pub type LearningMap<K: Key + Owned + Copy, V: Join> {
   // A frozen key stays frozen, and its value never changes.
   claim every pub method { @keeps_frozen_keys(old self) }
 
+  // No threshold is left waiting when all of its goals are met.
+  claim @readers.is_sound(@values)
+
   // Only a write changes a value.
   claim every pub method except [write, try_write] { identical(@values, old @values) }
+
+  // Freezing fires nothing.
+  claim every pub method except [write, try_write, when, when_all, take_ticket, take_tickets] {
+    identical(@readers, old @readers)
+  }
 
 pub type Write<V> = blame.Write<V>
 pub type Level<V> = thresholds.Level<V>
@@ -157,23 +165,49 @@ pub fn LearningMap.try_write(edit self, key: read K, take value: V, source: Str)
 // Registers a threshold on one key. It fires on the first write that brings the key to the level,
 // or at once if the key is already there. Its ticket then waits until it's taken.
 pub fn LearningMap.when(edit self, key: read K, take level: Level<V>) -> Threshold {
+  claim @has_registered(result, [(key, old level)], old self)
+
   @when_all([(key, level)])
 }
 
 // Registers a threshold that fires when every one of the keys has reached its level. A key may be
 // listed more than once, and a threshold with no goals fires at once.
 pub fn LearningMap.when_all(edit self, take goals: List<(K, Level<V>)>) -> Threshold {
+  claim @has_registered(result, old goals, old self)
+
   @readers.add(goals, @values)
 }
 
 // Hands over a threshold's ticket, if it has fired and the ticket hasn't been taken.
 pub fn LearningMap.take_ticket(edit self, threshold: Threshold) -> Ticket<K, V>? {
+  claim (result is not none) == ((old self).stage(threshold) is :ready(_))
+  claim if result is some(ticket) {
+    ticket.threshold == threshold and @stage(threshold) is :taken
+  }
+
+  claim every other: Threshold {
+    (other == threshold and result is not none) or identical(@stage(other), (old self).stage(other))
+  }
+
   @readers.take_ticket(threshold)
 }
 
 // Hands over every ticket that hasn't been taken, in the order that their thresholds were
 // registered.
-pub fn LearningMap.take_tickets(edit self) -> List<Ticket<K, V>> { @readers.take_tickets() }
+pub fn LearningMap.take_tickets(edit self) -> List<Ticket<K, V>> {
+  claim every threshold: Threshold {
+    if (old self).stage(threshold) is :ready(_) {
+      @stage(threshold) is :taken and any ticket in result { ticket.threshold == threshold }
+    } else {
+      identical(@stage(threshold), (old self).stage(threshold))
+    }
+  }
+
+  claim every ticket in result { (old self).stage(ticket.threshold) is :ready(_) }
+  claim result.all_distinct(ticket => ticket.threshold)
+
+  @readers.take_tickets()
+}
 
 // Tells a reader whether it's worth waiting. A threshold is `unreachable` once one of its keys is
 // frozen short of its level, or holds a value that conflicts with it. One that's `waiting` may be
@@ -239,4 +273,31 @@ pub spec fn LearningMap.keeps_frozen_keys(self, before: LearningMap<K, V>) -> Bo
   every key: K {
     if before.is_frozen(key) { @is_frozen(key) and identical(@held(key), before.held(key)) }
   }
+}
+
+pub type Stage<K, V> = thresholds.Stage<K, V>
+
+pub spec fn LearningMap.stage(self, threshold: Threshold) -> Stage<K, V> {
+  @readers.stage(threshold)
+}
+
+// Each threshold that was waiting has fired if its goals are now met, and the rest haven't moved.
+pub spec fn LearningMap.has_fired_what_is_met(self, before: LearningMap<K, V>) -> Bool {
+  every threshold: Threshold {
+    identical(@stage(threshold), next_stage(before.stage(threshold), @values))
+  }
+}
+
+// The threshold is a new one, which has fired if its goals are met, and the rest haven't moved.
+pub spec fn LearningMap.has_registered(
+  self,
+  threshold: Threshold,
+  goals: [(K, Level<V>)],
+  before: LearningMap<K, V>,
+) -> Bool {
+  before.stage(threshold) is :unused
+    and identical(@stage(threshold), stage_for(goals, @values))
+    and every other: Threshold {
+      other == threshold or identical(@stage(other), before.stage(other))
+    }
 }

@@ -15,6 +15,7 @@ pub fn use_each_join(n: Int) {
 fn use_with<V: Join>(value: V) {
   var map = LearningMap<Int, V>.new()
   threshold = map.when(0, :at_least(value))
+  _ = map.when(0, :passes(is_exactly(_, value)))
   map.write(0, value, "proof")
   _ = map.status(threshold)
   _ = map.take_ticket(threshold)
@@ -25,6 +26,8 @@ fn use_with<V: Join>(value: V) {
   _ = map.entries()
   _ = orders_agree([(0, value)], [(0, value)], 0)
 }
+
+fn is_exactly<V: Join>(held: V, wanted: V) -> Bool { held == wanted }
 
 // The same writes, in any order and with any repeats, either meet a conflict both times or leave
 // every key with the same value.

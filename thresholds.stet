@@ -23,7 +23,7 @@ pub type Ticket<K, V> { pub readonly threshold: Threshold, pub readonly goals: L
 pub type Status = waiting | unreachable | ready | taken
 
 // `blocker` is the position of the goal on whose key the threshold is parked.
-type Watch<K, V> { goals: List<(K, Level<V>)>, blocker: Size }
+type Watch<K, V> { goals: List<(K, Level<V>)>, blocker: Size } where blocker < goals.size
 
 pub type Thresholds<K: Key + Owned + Copy, V: Join> {
   registered: Size,
@@ -33,10 +33,22 @@ pub type Thresholds<K: Key + Owned + Copy, V: Join> {
 }
 
 pub fn Thresholds.new() -> Thresholds<K, V> {
+  claim every threshold: Threshold { result.stage(threshold) is :unused }
+  claim every values: Map<K, V> { result.is_sound(values) }
+
   Thresholds { registered: 0, waiting: Map(), parked: Map(), ready: Map() }
 }
 
 pub fn Thresholds.add(edit self, take goals: List<(K, Level<V>)>, values: Map<K, V>) -> Threshold {
+  proved require @is_sound(values)
+
+  claim @is_sound(values)
+  claim (old self).stage(result) is :unused
+  claim identical(@stage(result), stage_for(old goals, values))
+  claim every other: Threshold {
+    other == result or identical(@stage(other), (old self).stage(other))
+  }
+
   threshold = Threshold { number: @registered }
   @registered += 1
   if find_unmet(goals, 0, values) is some(blocker) {
@@ -52,10 +64,34 @@ pub fn Thresholds.add(edit self, take goals: List<(K, Level<V>)>, values: Map<K,
 // Call this after each change to a key's value. Each threshold that's parked there stays, moves to
 // another of its goals, or fires.
 pub fn Thresholds.wake(edit self, key: read K, values: Map<K, V>) {
+  proved require @is_tidy()
+  proved require every threshold, watch in @waiting {
+    @is_parked(threshold) and (watch.blocking().0 == key or not meets(values, watch.blocking()))
+  }
+
+  claim @is_sound(values)
+  claim every threshold: Threshold {
+    identical(@stage(threshold), next_stage((old self).stage(threshold), values))
+  }
+
   woken = @parked.swap_remove(key) else return
   value = values[key]
   var staying = List<Threshold>()
-  for threshold in woken {
+  for at, threshold in woken {
+    invariant @is_tidy()
+
+    // Each threshold has yet to be looked at, or else has an unmet goal and will be parked on it.
+    invariant every each, held in @waiting {
+      (held.blocking().0 == key and woken[at..].has(each))
+        or (not meets(values, held.blocking())
+          and (@is_parked(each) or (staying.has(each) and held.blocking().0 == key)))
+    }
+
+    invariant every each: Threshold {
+      identical(@stage(each), (old self).stage(each))
+        or identical(@stage(each), next_stage((old self).stage(each), values))
+    }
+
     watch = @waiting[threshold]
     if watch.goals[watch.blocker].1.is_reached_by(value) {
       @advance(threshold, values)
@@ -68,6 +104,21 @@ pub fn Thresholds.wake(edit self, key: read K, values: Map<K, V>) {
 }
 
 fn Thresholds.advance(edit self, threshold: Threshold, values: Map<K, V>) {
+  proved require @is_tidy()
+
+  claim @is_tidy()
+  claim identical(@stage(threshold), next_stage((old self).stage(threshold), values))
+  claim if @waiting.get(threshold) is some(watch) {
+    @is_parked(threshold) and not meets(values, watch.blocking())
+  }
+
+  claim every other: Threshold {
+    other == threshold
+      or (identical(@stage(other), (old self).stage(other))
+        and identical(@waiting.get(other), (old @waiting).get(other))
+        and if (old self).is_parked(other) { @is_parked(other) })
+  }
+
   edit watch = @waiting[threshold]
   if find_unmet(watch.goals, watch.blocker, values) is some(blocker) {
     watch.blocker = blocker
@@ -79,6 +130,21 @@ fn Thresholds.advance(edit self, threshold: Threshold, values: Map<K, V>) {
 }
 
 pub fn Thresholds.take_ticket(edit self, threshold: Threshold) -> Ticket<K, V>? {
+  proved require @is_tidy()
+
+  claim every values: Map<K, V> {
+    if (old self).is_sound(values) { @is_sound(values) }
+  }
+
+  claim (result is not none) == ((old self).stage(threshold) is :ready(_))
+  claim if result is some(ticket) {
+    ticket.threshold == threshold and @stage(threshold) is :taken
+  }
+
+  claim every other: Threshold {
+    (other == threshold and result is not none) or identical(@stage(other), (old self).stage(other))
+  }
+
   @ready.swap_remove(threshold)
 }
 
@@ -110,6 +176,12 @@ pub fn Thresholds.status(
 // Starting from the last goal that blocked a threshold saves passing those before it again and
 // again. They're only tested once more at the end, in case a reader's test has stopped passing.
 fn find_unmet<K: Key, V: Join>(goals: [(K, Level<V>)], start: Size, values: Map<K, V>) -> Size? {
+  claim if result is some(at) {
+    at < goals.size and not meets(values, goals[at])
+  } else {
+    meets_all(values, goals)
+  }
+
   for at in start..goals.size {
     if not is_met(goals[at], values) { return at }
   }
@@ -118,6 +190,8 @@ fn find_unmet<K: Key, V: Join>(goals: [(K, Level<V>)], start: Size, values: Map<
 }
 
 fn is_met<K: Key, V: Join>(goal: (K, Level<V>), values: Map<K, V>) -> Bool {
+  claim result == meets(values, goal)
+
   values.get(goal.0) is some(value) and goal.1.is_reached_by(value)
 }
 
@@ -128,3 +202,62 @@ fn Level.is_reached_by<V: Join>(self, value: V) -> Bool {
     :passes(test) => test(value)
   }
 }
+
+// The claims are written in terms of these definitions, which are never compiled.
+
+// A threshold goes through these in order, though it skips `waiting` if it's reached at the start.
+pub spec type Stage<K, V> =
+  | unused
+  | waiting(List<(K, Level<V>)>)
+  | ready(List<(K, Level<V>)>)
+  | taken
+
+pub spec fn Thresholds.stage(self, threshold: Threshold) -> Stage<K, V> {
+  if @ready.get(threshold) is some(ticket) { return :ready(ticket.goals) }
+  if @waiting.get(threshold) is some(watch) { return :waiting(watch.goals) }
+  if threshold.number < @registered { :taken } else { :unused }
+}
+
+pub spec fn stage_for<K: Key, V: Join>(goals: [(K, Level<V>)], values: Map<K, V>) -> Stage<K, V> {
+  if meets_all(values, goals) { :ready(goals) } else { :waiting(goals) }
+}
+
+// A waiting threshold fires exactly when all of its goals are met, and no other one moves.
+pub spec fn next_stage<K: Key, V: Join>(stage: Stage<K, V>, values: Map<K, V>) -> Stage<K, V> {
+  if stage is :waiting(goals) { stage_for(goals, values) } else { stage }
+}
+
+spec fn meets_all<K: Key, V: Join>(values: Map<K, V>, goals: [(K, Level<V>)]) -> Bool {
+  every goal in goals { meets(values, goal) }
+}
+
+spec fn meets<K: Key, V: Join>(values: Map<K, V>, goal: (K, Level<V>)) -> Bool {
+  value = values.get(goal.0) else return false
+  match goal.1 {
+    :written => true
+    :at_least(floor) => value.covers(floor)
+    :passes(test) => test(value)
+  }
+}
+
+// Each waiting threshold is parked on a goal that it hasn't met.
+pub spec fn Thresholds.is_sound(self, values: Map<K, V>) -> Bool {
+  @is_tidy() and every threshold, watch in @waiting {
+    @is_parked(threshold) and not meets(values, watch.blocking())
+  }
+}
+
+spec fn Thresholds.is_tidy(self) -> Bool {
+  (every threshold, _ in @waiting { threshold.number < @registered and not @ready.has(threshold) })
+    and every threshold, ticket in @ready {
+      threshold.number < @registered and ticket.threshold == threshold
+    }
+}
+
+spec fn Thresholds.is_parked(self, threshold: Threshold) -> Bool {
+  @waiting.get(threshold) is some(watch)
+    and @parked.get(watch.blocking().0) is some(list)
+    and list.has(threshold)
+}
+
+spec fn Watch.blocking(self) -> (K, Level<V>) { @goals[@blocker] }
