@@ -13,3 +13,13 @@
 5. A frozen key accepts a write only if it adds nothing new.
 6. A conflict names writes that were really made and really contradict each other.
 7. A refused write changes nothing.
+
+## Other rules
+- A write that both conflicts and comes after a freeze is reported as a conflict.
+- A conflict names every kept write that contradicts the refused one alone, oldest first. If none does, it names a group that do together, of which none can be left out.
+- A key that's frozen before any write stays empty, and refuses even an empty union.
+- A threshold with no goals fires at once, and a key may be listed in several goals.
+- `take_tickets` gives tickets in the order that their thresholds were registered.
+- A ticket doesn't say which write fired it, or what the values were.
+- A `Threshold` only means something to the map that returned it, or to a later copy of that map.
+- If a user's join breaks the laws, a conflict may panic when it looks for the writes to name.
