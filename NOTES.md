@@ -23,3 +23,4 @@
 - A ticket doesn't say which write fired it, or what the values were.
 - A `Threshold` only means something to the map that returned it, or to a later copy of that map.
 - If a user's join breaks the laws, a conflict may panic when it looks for the writes to name.
+- Of two values that are `==` but can be told apart, such as 0.0 and -0.0, a key keeps the first.

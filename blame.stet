@@ -30,6 +30,8 @@ fn group_against<V: Join>(history: [Write<V>], refused: V) -> List<Write<V>> {
 
 // Joins the writes into `known` in turn, and returns the position of the first that conflicts.
 fn first_conflict<V: Join>(writes: [Write<V>], known: V) -> Int? {
+  claim if result is some(at) { 0 <= at < writes.size }
+
   var so_far = known
   for at, write in writes {
     if so_far.conflicts_with(write.value) { return at }

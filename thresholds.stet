@@ -40,11 +40,10 @@ pub fn Thresholds.new() -> Thresholds<K, V> {
 }
 
 pub fn Thresholds.add(edit self, take goals: List<(K, Level<V>)>, values: Map<K, V>) -> Threshold {
-  proved require @is_sound(values)
+  spec was_sound = (old self).is_sound(values)
 
-  claim @is_sound(values)
-  claim (old self).stage(result) is :unused
-  claim identical(@stage(result), stage_for(old goals, values))
+  claim if was_sound { @is_sound(values) and (old self).stage(result) is :unused }
+  claim if was_sound { identical(@stage(result), stage_for(old goals, values)) }
   claim every other: Threshold {
     other == result or identical(@stage(other), (old self).stage(other))
   }
@@ -64,32 +63,35 @@ pub fn Thresholds.add(edit self, take goals: List<(K, Level<V>)>, values: Map<K,
 // Call this after each change to a key's value. Each threshold that's parked there stays, moves to
 // another of its goals, or fires.
 pub fn Thresholds.wake(edit self, key: read K, values: Map<K, V>) {
-  proved require @is_tidy()
-  proved require every threshold, watch in @waiting {
-    @is_parked(threshold) and (watch.blocking().0 == key or not meets(values, watch.blocking()))
-  }
+  spec was_sound = (old self).is_sound_apart_from(key, values)
 
-  claim @is_sound(values)
-  claim every threshold: Threshold {
-    identical(@stage(threshold), next_stage((old self).stage(threshold), values))
+  claim if was_sound { @is_sound(values) }
+  claim if was_sound {
+    every threshold: Threshold {
+      identical(@stage(threshold), next_stage((old self).stage(threshold), values))
+    }
   }
 
   woken = @parked.swap_remove(key) else return
   value = values[key]
   var staying = List<Threshold>()
   for at, threshold in woken {
-    invariant @is_tidy()
+    invariant if was_sound { @is_tidy() }
 
     // Each threshold has yet to be looked at, or else has an unmet goal and will be parked on it.
-    invariant every each, held in @waiting {
-      (held.blocking().0 == key and woken[at..].has(each))
-        or (not meets(values, held.blocking())
-          and (@is_parked(each) or (staying.has(each) and held.blocking().0 == key)))
+    invariant if was_sound {
+      every each, held in @waiting {
+        (held.blocking().0 == key and woken[at..].has(each))
+          or (not meets(values, held.blocking())
+            and (@is_parked(each) or (staying.has(each) and held.blocking().0 == key)))
+      }
     }
 
-    invariant every each: Threshold {
-      identical(@stage(each), (old self).stage(each))
-        or identical(@stage(each), next_stage((old self).stage(each), values))
+    invariant if was_sound {
+      every each: Threshold {
+        identical(@stage(each), (old self).stage(each))
+          or identical(@stage(each), next_stage((old self).stage(each), values))
+      }
     }
 
     watch = @waiting[threshold]
@@ -104,10 +106,10 @@ pub fn Thresholds.wake(edit self, key: read K, values: Map<K, V>) {
 }
 
 fn Thresholds.advance(edit self, threshold: Threshold, values: Map<K, V>) {
-  proved require @is_tidy()
+  claim if (old self).is_tidy() {
+    @is_tidy() and identical(@stage(threshold), next_stage((old self).stage(threshold), values))
+  }
 
-  claim @is_tidy()
-  claim identical(@stage(threshold), next_stage((old self).stage(threshold), values))
   claim if @waiting.get(threshold) is some(watch) {
     @is_parked(threshold) and not meets(values, watch.blocking())
   }
@@ -130,14 +132,12 @@ fn Thresholds.advance(edit self, threshold: Threshold, values: Map<K, V>) {
 }
 
 pub fn Thresholds.take_ticket(edit self, threshold: Threshold) -> Ticket<K, V>? {
-  proved require @is_tidy()
-
   claim every values: Map<K, V> {
     if (old self).is_sound(values) { @is_sound(values) }
   }
 
   claim (result is not none) == ((old self).stage(threshold) is :ready(_))
-  claim if result is some(ticket) {
+  claim if (old self).is_tidy() and result is some(ticket) {
     ticket.threshold == threshold and @stage(threshold) is :taken
   }
 
@@ -203,7 +203,8 @@ fn Level.is_reached_by<V: Join>(self, value: V) -> Bool {
   }
 }
 
-// The claims are written in terms of these definitions, which are never compiled.
+// The claims are written in terms of these definitions, which are never compiled. They state what
+// they rely on in an `if`, since a `proved require` would have to be proved by each user's program.
 
 // A threshold goes through these in order, though it skips `waiting` if it's reached at the start.
 pub spec type Stage<K, V> =
@@ -244,6 +245,13 @@ spec fn meets<K: Key, V: Join>(values: Map<K, V>, goal: (K, Level<V>)) -> Bool {
 pub spec fn Thresholds.is_sound(self, values: Map<K, V>) -> Bool {
   @is_tidy() and every threshold, watch in @waiting {
     @is_parked(threshold) and not meets(values, watch.blocking())
+  }
+}
+
+// The same, just after a change to `key`, which may have met the goals that are parked there.
+spec fn Thresholds.is_sound_apart_from(self, key: K, values: Map<K, V>) -> Bool {
+  @is_tidy() and every threshold, watch in @waiting {
+    @is_parked(threshold) and (watch.blocking().0 == key or not meets(values, watch.blocking()))
   }
 }
 
