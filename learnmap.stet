@@ -70,6 +70,7 @@ NotFrozen is Shown {
 
 pub fn LearningMap.new() -> LearningMap<K, V> {
   claim every key: K { result.held(key) is none and not result.is_frozen(key) }
+  claim every threshold: Threshold { result.stage(threshold) is :unused }
 
   LearningMap {
     values: Map(),
@@ -108,6 +109,8 @@ pub fn LearningMap.write<K: Key + Owned + Copy + Shown, V: Join>(
     other == key or identical(@held(other), (old self).held(other))
   }
 
+  claim @has_fired_what_is_met(old self)
+
   match @try_write(key, value, source) {
     :added => true
     :already_known => false
@@ -141,6 +144,7 @@ pub fn LearningMap.try_write(edit self, key: read K, take value: V, source: Str)
     other == key or identical(@held(other), (old self).held(other))
   }
 
+  claim @has_fired_what_is_met(old self)
   claim every each: K { @is_frozen(each) == (old self).is_frozen(each) }
 
   if @values.get(key) is some(held) {

@@ -1,7 +1,7 @@
 // This file is only here for its proofs, and the package's users can't import it.
 
 import ./joins { Agree, Join, Max, Min, Union, joined }
-import ./learnmap { LearningMap, Level }
+import ./learnmap { LearningMap, Level, Threshold }
 
 // Generic code is only proved for the types that it's given, so this gives each method each of the
 // built-in joins.
@@ -25,6 +25,7 @@ fn use_with<V: Join>(value: V) {
   map.freeze_all()
   _ = map.entries()
   _ = orders_agree([(0, value)], [(0, value)], 0)
+  _ = count_tickets(edit map, [(0, :at_least(value))], [:write(0, value)])
 }
 
 fn is_exactly<V: Join>(held: V, wanted: V) -> Bool { held == wanted }
@@ -112,4 +113,77 @@ spec fn sums_up<V: Join>(map: LearningMap<Int, V>, writes: [(Int, V)]) -> Bool {
 
 spec fn covers_all<V: Join>(bound: V, key: Int, writes: [(Int, V)]) -> Bool {
   every write in writes { write.0 != key or bound.covers(write.1) }
+}
+
+// Each of the calls that can change a map.
+type Call<V> =
+  | write(Int, V)
+  | try_write(Int, V)
+  | when(Int, Level<V>)
+  | when_all(List<(Int, Level<V>)>)
+  | take_ticket(Threshold)
+  | take_tickets
+  | freeze(Int)
+  | freeze_all
+
+// Registers a threshold, lets anyone make any calls, and then asks for its ticket. Returns how many
+// times that ticket was handed over in all.
+fn count_tickets<V: Join>(
+  edit map: LearningMap<Int, V>,
+  goals: List<(Int, Level<V>)>,
+  calls: [Call<V>],
+) -> Int {
+  // A ticket is never handed over twice, and never lost.
+  claim result <= 1
+  claim if every goal in goals { has_reached(map, goal.0, goal.1) } { result == 1 }
+
+  mine = map.when_all(goals)
+  var count = 0
+  for call in calls {
+    invariant match map.stage(mine) {
+      :unused => false
+      :waiting(wanted) => count == 0 and identical(wanted, goals)
+      :ready(_) => count == 0
+      :taken => count == 1
+    }
+
+    if hands_over(edit map, call, mine) { count += 1 }
+  }
+
+  if map.take_ticket(mine) is none { count } else { count + 1 }
+}
+
+// Makes the call, and returns whether it handed over this threshold's ticket.
+fn hands_over<V: Join>(edit map: LearningMap<Int, V>, call: Call<V>, mine: Threshold) -> Bool {
+  claim match (old map).stage(mine) {
+    :unused => not result
+    :waiting(_) => {
+      not result
+        and (map.stage(mine) is :ready(_) or identical(map.stage(mine), (old map).stage(mine)))
+    }
+    :ready(_) => if result { map.stage(mine) is :taken } else { map.stage(mine) is :ready(_) }
+    :taken => not result and map.stage(mine) is :taken
+  }
+
+  match call {
+    :write(key, value) => _ = map.write(key, value, "proof") catch _ {}
+    :try_write(key, value) => _ = map.try_write(key, value, "proof")
+    :when(key, level) => _ = map.when(key, level)
+    :when_all(goals) => _ = map.when_all(goals)
+    :take_ticket(threshold) => return map.take_ticket(threshold)?.threshold == mine
+    :take_tickets => return map.take_tickets().any(ticket => ticket.threshold == mine)
+    :freeze(key) => _ = map.freeze(key)
+    :freeze_all => map.freeze_all()
+  }
+
+  false
+}
+
+spec fn has_reached<V: Join>(map: LearningMap<Int, V>, key: Int, level: Level<V>) -> Bool {
+  held = map.held(key) else return false
+  match level {
+    :written => true
+    :at_least(floor) => held.covers(floor)
+    :passes(test) => test(held)
+  }
 }
