@@ -20,6 +20,9 @@ pub type LearningMap<K: Key + Owned + Copy, V: Join> {
   // A frozen key stays frozen, and its value never changes.
   claim every pub method { @keeps_frozen_keys(old self) }
 
+  // A key is only frozen when someone asks for that.
+  claim every pub method except [freeze, freeze_all] { @freezes_same_keys(old self) }
+
   // No threshold is left waiting when all of its goals are met.
   claim @readers.is_sound(@values)
 
@@ -145,7 +148,6 @@ pub fn LearningMap.try_write(edit self, key: read K, take value: V, source: Str)
   }
 
   claim @has_fired_what_is_met(old self)
-  claim every each: K { @is_frozen(each) == (old self).is_frozen(each) }
 
   if @values.get(key) is some(held) {
     if held.conflicts_with(value) {
@@ -277,6 +279,10 @@ pub spec fn LearningMap.keeps_frozen_keys(self, before: LearningMap<K, V>) -> Bo
   every key: K {
     if before.is_frozen(key) { @is_frozen(key) and identical(@held(key), before.held(key)) }
   }
+}
+
+pub spec fn LearningMap.freezes_same_keys(self, before: LearningMap<K, V>) -> Bool {
+  every key: K { @is_frozen(key) == before.is_frozen(key) }
 }
 
 pub type Stage<K, V> = thresholds.Stage<K, V>

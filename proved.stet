@@ -24,21 +24,25 @@ fn use_with<V: Join>(value: V) {
   _ = map.get(0)
   map.freeze_all()
   _ = map.entries()
-  _ = orders_agree([(0, value)], [(0, value)], 0)
+  _ = orders_agree([(0, value, :write)], [(0, value, :try_write)], 0)
   _ = count_tickets(edit map, [(0, :at_least(value))], [:write(0, value)])
 }
 
 fn is_exactly<V: Join>(held: V, wanted: V) -> Bool { held == wanted }
 
-// The same writes, in any order and with any repeats, either meet a conflict both times or leave
-// every key with the same value.
-fn orders_agree<V: Join>(first: [(Int, V)], second: [(Int, V)], key: Int) -> Bool {
+// A key, a value, and the method that writes it.
+type Sent<V> = (Int, V, Method)
+type Method = write | try_write
+
+// The same writes, in any order, with any repeats and by either method, either meet a conflict both
+// times or leave every key with the same value.
+fn orders_agree<V: Join>(first: [Sent<V>], second: [Sent<V>], key: Int) -> Bool {
   proved require every write in first {
-    any other in second { identical(write, other) }
+    any other in second { write.0 == other.0 and identical(write.1, other.1) }
   }
 
   proved require every write in second {
-    any other in first { identical(write, other) }
+    any other in first { write.0 == other.0 and identical(write.1, other.1) }
   }
 
   claim result
@@ -57,19 +61,24 @@ fn frozen_value<V: Join>(take map: LearningMap<Int, V>, key: Int) -> V? {
 
 // Makes the writes on a new map, and returns none if one is refused. That only happens if no value
 // could cover all of some key's writes.
-fn replay<V: Join>(writes: [(Int, V)]) -> LearningMap<Int, V>? {
+fn replay<V: Join>(writes: [Sent<V>]) -> LearningMap<Int, V>? {
   claim if result is some(map) { sums_up(map, writes) }
   claim if result is none {
     any write in writes { is_contradictory(write.0, writes) }
   }
 
   var map = LearningMap<Int, V>.new()
-  for at, (key, value) in writes {
+  for at, (key, value, method) in writes {
     invariant sums_up(map, writes[..at])
     invariant every each: Int { not map.is_frozen(each) }
 
     proof if map.held(key) is some(held) { join_is_least_cover(held, value) }
-    if map.try_write(key, value, "proof") is :conflict(_) | :too_late { return none }
+    match method {
+      :write => _ = map.write(key, value, "proof") catch _ { return none }
+      :try_write => if map.try_write(key, value, "proof") is :conflict(_) | :too_late {
+        return none
+      }
+    }
   }
 
   map
@@ -93,13 +102,13 @@ proof fn join_is_least_cover<V: Join>(first: V, second: V) {
   }
 }
 
-spec fn is_contradictory<V: Join>(key: Int, writes: [(Int, V)]) -> Bool {
+spec fn is_contradictory<V: Join>(key: Int, writes: [Sent<V>]) -> Bool {
   every bound: V { not covers_all(bound, key, writes) }
 }
 
 // Nothing is forgotten, and nothing is made up: each key holds the least value that covers all of
 // its writes.
-spec fn sums_up<V: Join>(map: LearningMap<Int, V>, writes: [(Int, V)]) -> Bool {
+spec fn sums_up<V: Join>(map: LearningMap<Int, V>, writes: [Sent<V>]) -> Bool {
   (every write in writes { map.held(write.0) is some(held) and held.covers(write.1) })
     and (every key: Int {
       map.held(key) is none or any write in writes { write.0 == key }
@@ -111,7 +120,7 @@ spec fn sums_up<V: Join>(map: LearningMap<Int, V>, writes: [(Int, V)]) -> Bool {
     }
 }
 
-spec fn covers_all<V: Join>(bound: V, key: Int, writes: [(Int, V)]) -> Bool {
+spec fn covers_all<V: Join>(bound: V, key: Int, writes: [Sent<V>]) -> Bool {
   every write in writes { write.0 != key or bound.covers(write.1) }
 }
 
