@@ -26,8 +26,15 @@ pub type LearningMap<K: Key + Owned + Copy, V: Join> {
   // No threshold is left waiting when all of its goals are met.
   claim @readers.is_sound(@values)
 
-  // Only a write changes a value.
-  claim every pub method except [write, try_write] { identical(@values, old @values) }
+  // A key's kept writes account for all of its value, so a conflict has writes to name.
+  claim every pub method {
+    if (old self).can_explain_values() { @can_explain_values() }
+  }
+
+  // Only a write changes a value, or the writes that are kept.
+  claim every pub method except [write, try_write] {
+    identical(@values, old @values) and identical(@history, old @history)
+  }
 
   // Freezing fires nothing.
   claim every pub method except [write, try_write, when, when_all, take_ticket, take_tickets] {
@@ -74,6 +81,7 @@ NotFrozen is Shown {
 pub fn LearningMap.new() -> LearningMap<K, V> {
   claim every key: K { result.held(key) is none and not result.is_frozen(key) }
   claim every threshold: Threshold { result.stage(threshold) is :unused }
+  claim result.can_explain_values()
 
   LearningMap {
     values: Map(),
@@ -112,6 +120,7 @@ pub fn LearningMap.write<K: Key + Owned + Copy + Shown, V: Join>(
     other == key or identical(@held(other), (old self).held(other))
   }
 
+  claim if succeeds and is_news { @has_kept(key, old value, source, old self) }
   claim @has_fired_what_is_met(old self)
 
   match @try_write(key, value, source) {
@@ -147,6 +156,7 @@ pub fn LearningMap.try_write(edit self, key: read K, take value: V, source: Str)
     other == key or identical(@held(other), (old self).held(other))
   }
 
+  claim if result is :added { @has_kept(key, old value, source, old self) }
   claim @has_fired_what_is_met(old self)
 
   if @values.get(key) is some(held) {
@@ -283,6 +293,45 @@ pub spec fn LearningMap.keeps_frozen_keys(self, before: LearningMap<K, V>) -> Bo
 
 pub spec fn LearningMap.freezes_same_keys(self, before: LearningMap<K, V>) -> Bool {
   every key: K { @is_frozen(key) == before.is_frozen(key) }
+}
+
+// The writes that a conflict on this key can name, oldest first.
+pub spec fn LearningMap.kept(self, key: K) -> [Write<V>] {
+  if @history.get(key) is some(writes) { writes } else { [] }
+}
+
+pub spec fn LearningMap.can_explain_values(self) -> Bool {
+  V.never_conflicts or every key: K {
+    if @held(key) is some(value) { is_join_of(value, @kept(key)) } else { @kept(key).size == 0 }
+  }
+}
+
+// The value says all that the writes do, and no more.
+spec fn is_join_of<V: Join>(value: V, writes: [Write<V>]) -> Bool {
+  writes.size > 0 and covers_writes(value, writes) and every bound: V {
+    if covers_writes(bound, writes) { bound.covers(value) }
+  }
+}
+
+spec fn covers_writes<V: Join>(bound: V, writes: [Write<V>]) -> Bool {
+  every write in writes { bound.covers(write.value) }
+}
+
+// This write has been kept as its key's newest, unless no write can conflict, and that's all.
+pub spec fn LearningMap.has_kept(
+  self,
+  key: K,
+  value: V,
+  source: Str,
+  before: LearningMap<K, V>,
+) -> Bool {
+  every each: K {
+    if each == key and not V.never_conflicts {
+      identical(@kept(each), before.kept(each) + [Write<V> { source, value }])
+    } else {
+      identical(@kept(each), before.kept(each))
+    }
+  }
 }
 
 pub type Stage<K, V> = thresholds.Stage<K, V>

@@ -107,6 +107,15 @@ test "a conflict among three writes names all three, and no refused one" {
   }
 }
 
+test "a conflict has a write to name, however many keys came first" {
+  var map = LearningMap<Int, Agree<Int>>.new()
+  for key in 0..1000 { map.write(key, Agree(key), "worker {key}") }
+  for key in 0..1000 {
+    expect map.try_write(key, Agree(-1), "last")
+      == :conflict([Write<Agree<Int>> { source: "worker {key}", value: Agree(key) }])
+  }
+}
+
 test "repeats, and writes that can't conflict, aren't kept" {
   var agreed = LearningMap<Int, Agree<Int>>.new(), highest = LearningMap<Int, Max<Int>>.new()
   for n in 0..100 {

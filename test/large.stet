@@ -14,6 +14,7 @@ fn many_keys() {
   for key in 0..count { _ = map.when(key, :written) }
   for n in 0..2 * count { map.write(n % count, Agree(n % count), "worker") }
   check(map.take_tickets().size == count)
+  check(map.try_write(count - 1, Agree(0), "last") is :conflict([_]))
   map.freeze_all()
   check(map.entries().size == count)
 }
@@ -54,8 +55,8 @@ Signs is Join {
 fn conflict_with_a_long_history() {
   var map = LearningMap<Int, Signs>.new()
   for n in 1..=count { map.write(0, Signs { seen: Set.of([n]) }, "{n}") }
-  _ = map.write(0, Signs { seen: Set.of([~7]) }, "last") catch Conflict(conflict) {
-    check(conflict.earlier.size == 1 and conflict.earlier[0] == "7")
+  _ = map.write(0, Signs { seen: Set.of([~7, ~count]) }, "last") catch Conflict(conflict) {
+    check(conflict.earlier.join(" ") == "7 {count}")
     return
   }
 
