@@ -1,6 +1,6 @@
 // Works out which earlier writes a conflict is with.
 
-import ./joins { Join }
+import ./joins { Join, joined }
 
 // `source` is the writer's own name for the write, such as a worker or a line of a file.
 pub data Write<V> { source: Text, value: V }
@@ -8,6 +8,8 @@ pub data Write<V> { source: Text, value: V }
 // Given writes whose join conflicts with `refused`, returns those that contradict it alone, oldest
 // first. If there are none, it returns a group that contradict it together.
 pub fn writes_against<V: Join>(history: [Write<V>], refused: V) -> List<Write<V>> {
+  claim if is_lawful<V>() { is_fair_blame(result, history, refused) }
+
   direct = history.filter(write => write.value.conflicts_with(refused))
   if direct.is_empty() { group_against(history, refused) } else { direct }
 }
@@ -16,9 +18,18 @@ pub fn writes_against<V: Join>(history: [Write<V>], refused: V) -> List<Write<V>
 // takes that write, and searches the ones before it again, until the group is enough by itself.
 // None of its writes can then be left out.
 fn group_against<V: Join>(history: [Write<V>], refused: V) -> List<Write<V>> {
+  claim result.size > 0 and every write in result { is_among(write, history) }
+  claim if is_lawful<V>() { contradict(result, refused) }
+
   var group = List<Write<V>>(), known = refused, end = history.size
   loop {
     decreases end
+    invariant every write in group { is_among(write, history) }
+    invariant every bound: V {
+      if is_lawful<V>() and bound.covers(refused) and covers_writes(bound, group) {
+        bound.covers(known)
+      }
+    }
 
     end = first_conflict(history[..end], known) else panic("this join depends on the order")
     needed = history[end]
@@ -39,4 +50,59 @@ fn first_conflict<V: Join>(writes: [Write<V>], known: V) -> Int? {
   }
 
   none
+}
+
+// The claims are written in terms of these definitions, which are never compiled.
+
+// The named writes were really made, and no value could include them and the refused one. They
+// leave out no write that contradicts it alone.
+pub spec fn is_fair_blame<V: Join>(named: [Write<V>], history: [Write<V>], refused: V) -> Bool {
+  named.size > 0
+    and (every write in named { is_among(write, history) })
+    and contradict(named, refused)
+    and every write in history {
+      if write.value.conflicts_with(refused) { is_among(write, named) }
+    }
+}
+
+// What naming a conflict's writes needs of a join. The claims suppose this, so that they're true of
+// any user's join, and proved.stet shows that it holds for those there that can conflict.
+pub spec fn is_lawful<V: Join>() -> Bool {
+  every first: V {
+    first.covers(first) and every second: V {
+      every third: V { are_lawful(first, second, third) }
+    }
+  }
+}
+
+// A join says all that its two values do, and no more. Values conflict only if whatever covers both
+// conflicts with itself.
+spec fn are_lawful<V: Join>(first: V, second: V, third: V) -> Bool {
+  covers_each = third.covers(first) and third.covers(second)
+  if first.conflicts_with(second) { return not covers_each or third.conflicts_with(third) }
+  joined(first, second) is some(both)
+    and third.covers(both) == covers_each
+    and if first.covers(third) or second.covers(third) { both.covers(third) }
+}
+
+// Any value that included all of these would conflict with itself.
+spec fn contradict<V: Join>(writes: [Write<V>], refused: V) -> Bool {
+  every bound: V {
+    if bound.covers(refused) and covers_writes(bound, writes) { bound.conflicts_with(bound) }
+  }
+}
+
+// The value says all that the writes do, and no more.
+pub spec fn is_join_of<V: Join>(value: V, writes: [Write<V>]) -> Bool {
+  writes.size > 0 and covers_writes(value, writes) and every bound: V {
+    if covers_writes(bound, writes) { bound.covers(value) }
+  }
+}
+
+spec fn covers_writes<V: Join>(bound: V, writes: [Write<V>]) -> Bool {
+  every write in writes { bound.covers(write.value) }
+}
+
+spec fn is_among<V: Join>(write: Write<V>, writes: [Write<V>]) -> Bool {
+  any each in writes { identical(each, write) }
 }

@@ -5,7 +5,7 @@
 
 pub module
 
-import ./blame
+import ./blame { is_fair_blame, is_join_of, is_lawful }
 import ./joins { Join, joined }
 import ./thresholds { Thresholds, next_stage, stage_for }
 
@@ -109,6 +109,13 @@ pub fn LearningMap.write<K: Key + Owned + Copy + Shown, V: Join>(
 
   claim fails == (is_conflict or (is_news and (old self).is_frozen(key)))
   claim if is_conflict { fails Conflict }
+  claim if fails Conflict(conflict) and is_lawful<V>() {
+    conflict.source == source and any named: List<Write<V>> {
+      is_fair_blame(named, @kept(key), old value)
+        and conflict.earlier == named.map(write => write.source)
+    }
+  }
+
   claim if succeeds { result == is_news }
   claim if succeeds and is_news {
     identical(@held(key), if before is some(known) { joined(known, old value) } else { old value })
@@ -154,6 +161,10 @@ pub fn LearningMap.try_write(edit self, key: read K, take value: V, source: Str)
 
   claim every other: K {
     other == key or identical(@held(other), (old self).held(other))
+  }
+
+  claim if result is :conflict(named) and is_lawful<V>() {
+    is_fair_blame(named, @kept(key), old value)
   }
 
   claim if result is :added { @has_kept(key, old value, source, old self) }
@@ -301,20 +312,9 @@ pub spec fn LearningMap.kept(self, key: K) -> [Write<V>] {
 }
 
 pub spec fn LearningMap.can_explain_values(self) -> Bool {
-  V.never_conflicts or every key: K {
+  V.never_conflicts or not is_lawful<V>() or every key: K {
     if @held(key) is some(value) { is_join_of(value, @kept(key)) } else { @kept(key).size == 0 }
   }
-}
-
-// The value says all that the writes do, and no more.
-spec fn is_join_of<V: Join>(value: V, writes: [Write<V>]) -> Bool {
-  writes.size > 0 and covers_writes(value, writes) and every bound: V {
-    if covers_writes(bound, writes) { bound.covers(value) }
-  }
-}
-
-spec fn covers_writes<V: Join>(bound: V, writes: [Write<V>]) -> Bool {
-  every write in writes { bound.covers(write.value) }
 }
 
 // This write has been kept as its key's newest, unless no write can conflict, and that's all.

@@ -1,18 +1,38 @@
 // This file is only here for its proofs, and the package's users can't import it.
 
+import ./blame { is_lawful }
 import ./joins { Agree, Join, Max, Min, Union, joined }
 import ./learnmap { LearningMap, Level, Threshold }
 
+// Which of three options are still possible. Three of these can conflict when no two do, which
+// never happens with a built-in join.
+data Options { a: Bool, b: Bool, c: Bool } where a or b or c
+
+Options is Join {
+  fn join(edit self, other: Options) {
+    self = Options { a: @a and other.a, b: @b and other.b, c: @c and other.c }
+  }
+
+  fn conflicts_with(self, other: Options) -> Bool {
+    not ((@a and other.a) or (@b and other.b) or (@c and other.c))
+  }
+
+  fn covers(self, other: Options) -> Bool { @a <= other.a and @b <= other.b and @c <= other.c }
+}
+
 // Generic code is only proved for the types that it's given, so this gives each method each of the
-// built-in joins.
+// built-in joins, and Options.
 pub fn use_each_join(n: Int) {
   use_with(Max(n))
   use_with(Min(n))
   use_with(Agree(n))
   use_with(Union([n]))
+  use_with(Options { a: true, b: n > 0, c: false })
 }
 
 fn use_with<V: Join>(value: V) {
+  // No step needs this lemma, but naming it has it proved for each join.
+  proof conflicts_are_lawful<V>()
   var map = LearningMap<Int, V>.new()
   threshold = map.when(0, :at_least(value))
   _ = map.when(0, :passes(is_exactly(_, value)))
@@ -29,6 +49,16 @@ fn use_with<V: Join>(value: V) {
 }
 
 fn is_exactly<V: Join>(held: V, wanted: V) -> Bool { held == wanted }
+
+// The map's claims about conflicts suppose this.
+proof fn conflicts_are_lawful<V: Join>() {
+  claim V.never_conflicts or is_lawful<V>()
+  claim if V.never_conflicts {
+    every first: V {
+      every second: V { not first.conflicts_with(second) }
+    }
+  }
+}
 
 // A key, a value, and the method that writes it.
 type Sent<V> = (Int, V, Method)

@@ -42,6 +42,18 @@ fn Model.value(self, place: Place) -> u8? {
   value
 }
 
+// The writes that added something to the place, and leave none of these options.
+fn Model.direct_conflicts(self, place: Place, bits: u8) -> List<Entry> {
+  var found = List<Entry>(), so_far: u8 = 0xff
+  for entry in @log {
+    if entry.place != place or (so_far & entry.bits) == so_far { continue }
+    so_far &= entry.bits
+    if (entry.bits & bits) == 0 { found.push(entry) }
+  }
+
+  found
+}
+
 fn Model.grants(self, place: Place, wish: Wish) -> Bool {
   value = @value(place) else return false
   match wish {
@@ -89,6 +101,8 @@ fn write(edit map: Subject, edit model: Model, place: Place, bits: u8) {
       }
 
       expect after == 0 and common == 0
+      expect model.direct_conflicts(place, bits)
+        .all(entry => { earlier.any(named => named.source == entry.source) })
       return
     }
     :too_late => {
