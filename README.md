@@ -8,7 +8,7 @@ import local/learnmap { LearningMap }
 import local/learnmap/joins { Agree, Max }
 
 fn main() {
-  var progress = LearningMap<Text, Max<Int>>.new()
+  var progress = LearningMap<Text, Max<Int>>.new(id: 1)
   halfway = progress.when_all([("eu", :at_least(Max(50))), ("us", :at_least(Max(50)))])
   progress.write("eu", Max(80), "ann")
   progress.write("eu", Max(20), "bob")  // This is old news, and changes nothing.
@@ -16,7 +16,7 @@ fn main() {
   if progress.take_ticket(halfway) is not none { Console.print("both are halfway") }
   if progress.freeze("eu") is some(eu) { Console.print("eu ended at {eu.value}") }
 
-  var settings = LearningMap<Text, Agree<Int>>.new()
+  var settings = LearningMap<Text, Agree<Int>>.new(id: 2)
   settings.write("port", Agree(80), "ann")
   _ = settings.write("port", Agree(443), "bob") catch refusal { Console.print("{refusal}") }
 }
@@ -29,15 +29,19 @@ the write to port by bob conflicts with what ann wrote
 
 | Call | What it does |
 |-|-|
+| `new(id)` | Makes an empty map. The id ties its thresholds to it, and is 0 if you leave it out. |
 | `write(key, value, source)` | Joins the value in, and returns whether that added anything. It fails with `Conflict`, which names the sources involved, or with `TooLate` if it would add to a frozen key. |
 | `try_write(key, value, source)` | The same, but returns an `Outcome`, where a conflict has the earlier writes' values too. |
 | `when(key, level)` | Registers a threshold. A level is `:written`, `:at_least(value)` or `:passes(test)`. |
 | `when_all(goals)` | Registers one that needs each of several keys to reach its level. |
 | `take_ticket(threshold)`, `take_tickets()` | Hands over one threshold's ticket, or all that are ready. Each is handed over once. |
 | `status(threshold)` | Returns `:waiting`, `:unreachable`, `:ready` or `:taken`. |
+| `owns(threshold)` | Returns whether the threshold came from this map. `take_ticket` and `status` panic if it didn't. |
 | `freeze(key)` | Freezes a key, and returns a copy of its exact value. |
 | `get(key)` | Lends a frozen key's value. It fails with `NotFrozen` for any other key. |
 | `freeze_all()`, `entries()` | Freezes every key, and then lists the entries by key. Use `unordered()` if the keys can't be sorted. |
+
+**If you have several maps, give each its own id,** such as a constant or `random_id(Int.max_value())`. Maps with the same id can't tell their thresholds apart, so asking the wrong one may take a ticket that its own reader then never gets. A copy of a map has the same id, and its own ticket for each threshold that it was copied with.
 
 The map is a plain value that never waits. Tasks can share one through a `shared port`, as in tests/workers.tests.
 

@@ -78,7 +78,9 @@ NotFrozen is Shown {
   fn text(self) -> LogLine { "an exact value can't be read until it's frozen" }
 }
 
-pub fn LearningMap.new() -> LearningMap<K, V> {
+// If a program has several maps, give each its own `id`, so that it can tell its thresholds from
+// the others'. A map can't choose one itself, since every user would then have to grant it Random.
+pub fn LearningMap.new(id: Int = 0) -> LearningMap<K, V> {
   claim every key: K { result.held(key) is none and not result.is_frozen(key) }
   claim every threshold: Threshold { result.stage(threshold) is :unused }
   claim result.can_explain_values()
@@ -88,7 +90,7 @@ pub fn LearningMap.new() -> LearningMap<K, V> {
     history: Map(),
     frozen_keys: Set(),
     is_all_frozen: false,
-    readers: Thresholds.new(),
+    readers: Thresholds.new(id),
   }
 }
 
@@ -205,8 +207,18 @@ pub fn LearningMap.when_all(edit self, take goals: List<(K, Level<V>)>) -> Thres
   @readers.add(goals, @values)
 }
 
+// Whether the threshold came from this map, as far as it can tell. It may mistake one from another
+// map that has the same id for its own.
+pub fn LearningMap.owns(self, threshold: Threshold) -> Bool {
+  claim result == (@stage(threshold) is not :unused)
+
+  @readers.has_issued(threshold)
+}
+
 // Hands over a threshold's ticket, if it has fired and the ticket hasn't been taken.
 pub fn LearningMap.take_ticket(edit self, threshold: Threshold) -> Ticket<K, V>? {
+  require @owns(threshold)
+
   claim (result is not none) == ((old self).stage(threshold) is :ready(_))
   claim if result is some(ticket) {
     ticket.threshold == threshold and @stage(threshold) is :taken
@@ -240,6 +252,8 @@ pub fn LearningMap.take_tickets(edit self) -> List<Ticket<K, V>> {
 // frozen short of its level, or holds a value that conflicts with it. One that's `waiting` may be
 // hopeless for another reason, such as a test that nothing passes.
 pub fn LearningMap.status(self, threshold: Threshold) -> Status {
+  require @owns(threshold)
+
   @readers.status(threshold, @values, key => @is_frozen(key))
 }
 

@@ -46,6 +46,7 @@ fn use_with<V: Join>(value: V) {
   _ = map.entries()
   _ = orders_agree([(0, value, :write)], [(0, value, :try_write)], 0)
   _ = count_tickets(edit map, [(0, :at_least(value))], [:write(0, value)])
+  _ = is_mistaken_for_own<V>(1, 2, [(0, :at_least(value))], [:write(0, value)], [:freeze_all])
 }
 
 fn is_exactly<V: Join>(held: V, wanted: V) -> Bool { held == wanted }
@@ -192,6 +193,24 @@ fn count_tickets<V: Join>(
   if map.take_ticket(mine) is none { count } else { count + 1 }
 }
 
+// Whatever two maps with different ids have been through, one doesn't accept the other's threshold.
+fn is_mistaken_for_own<V: Join>(
+  my_id: Int,
+  their_id: Int,
+  goals: List<(Int, Level<V>)>,
+  my_calls: [Call<V>],
+  their_calls: [Call<V>],
+) -> Bool {
+  claim if my_id != their_id { not result }
+
+  var my_map = LearningMap<Int, V>.new(my_id), their_map = LearningMap<Int, V>.new(their_id)
+  first = my_map.when_all([])
+  for call in my_calls { _ = hands_over(edit my_map, call, first) }
+  mine = my_map.when_all(goals)
+  for call in their_calls { _ = hands_over(edit their_map, call, mine) }
+  their_map.owns(mine)
+}
+
 // Makes the call, and returns whether it handed over this threshold's ticket.
 fn hands_over<V: Join>(edit map: LearningMap<Int, V>, call: Call<V>, mine: Threshold) -> Bool {
   claim match (old map).stage(mine) {
@@ -209,7 +228,9 @@ fn hands_over<V: Join>(edit map: LearningMap<Int, V>, call: Call<V>, mine: Thres
     :try_write(key, value) => _ = map.try_write(key, value, "proof")
     :when(key, level) => _ = map.when(key, level)
     :when_all(goals) => _ = map.when_all(goals)
-    :take_ticket(threshold) => return map.take_ticket(threshold)?.threshold == mine
+    :take_ticket(threshold) => {
+      return map.owns(threshold) and map.take_ticket(threshold)?.threshold == mine
+    }
     :take_tickets => return map.take_tickets().any(ticket => ticket.threshold == mine)
     :freeze(key) => _ = map.freeze(key)
     :freeze_all => map.freeze_all()

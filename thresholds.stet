@@ -9,8 +9,8 @@ import ./joins { Join }
 // a test. A test has to keep passing as the value grows, or else the order of writes will matter.
 pub type Level<V> = written | at_least(V) | passes(fn(V) -> Bool)
 
-// Names a threshold. Nothing ties it to one map, so use it only with the map that it came from.
-pub type Threshold { number: Size }
+// Names a threshold. Use it only with the map that it came from, or with a later copy of that map.
+pub type Threshold { map_id: Int, number: Size }
 
 Threshold is Ordered
 
@@ -26,17 +26,19 @@ pub type Status = waiting | unreachable | ready | taken
 type Watch<K, V> { goals: List<(K, Level<V>)>, blocker: Size } where blocker < goals.size
 
 pub type Thresholds<K: Key + Owned + Copy, V: Join> {
+  map_id: Int,
   registered: Size,
-  waiting: Map<Threshold, Watch<K, V>>,
-  parked: Map<K, List<Threshold>>,
+  // These two hold just a threshold's number, which is quicker for each write to look up.
+  waiting: Map<Size, Watch<K, V>>,
+  parked: Map<K, List<Size>>,
   ready: Map<Threshold, Ticket<K, V>>,
 }
 
-pub fn Thresholds.new() -> Thresholds<K, V> {
+pub fn Thresholds.new(map_id: Int) -> Thresholds<K, V> {
   claim every threshold: Threshold { result.stage(threshold) is :unused }
   claim every values: Map<K, V> { result.is_sound(values) }
 
-  Thresholds { registered: 0, waiting: Map(), parked: Map(), ready: Map() }
+  Thresholds { map_id, registered: 0, waiting: Map(), parked: Map(), ready: Map() }
 }
 
 pub fn Thresholds.add(edit self, take goals: List<(K, Level<V>)>, values: Map<K, V>) -> Threshold {
@@ -48,16 +50,22 @@ pub fn Thresholds.add(edit self, take goals: List<(K, Level<V>)>, values: Map<K,
     other == result or identical(@stage(other), (old self).stage(other))
   }
 
-  threshold = Threshold { number: @registered }
+  threshold = @numbered(@registered)
   @registered += 1
   if find_unmet(goals, 0, values) is some(blocker) {
-    @parked.get_or_insert(goals[blocker].0, []).push(threshold)
-    @waiting[threshold] = Watch { goals, blocker }
+    @parked.get_or_insert(goals[blocker].0, []).push(threshold.number)
+    @waiting[threshold.number] = Watch { goals, blocker }
   } else {
     @ready[threshold] = Ticket { threshold, goals }
   }
 
   threshold
+}
+
+fn Thresholds.numbered(self, number: Size) -> Threshold { Threshold { map_id: @map_id, number } }
+
+pub fn Thresholds.has_issued(self, threshold: Threshold) -> Bool {
+  threshold.map_id == @map_id and threshold.number < @registered
 }
 
 // Call this after each change to a key's value. Each threshold that's parked there stays, moves to
@@ -74,8 +82,8 @@ pub fn Thresholds.wake(edit self, key: read K, values: Map<K, V>) {
 
   woken = @parked.swap_remove(key) else return
   value = values[key]
-  var staying = List<Threshold>()
-  for at, threshold in woken {
+  var staying = List<Size>()
+  for at, number in woken {
     invariant if was_sound { @is_tidy() }
 
     // Each threshold has yet to be looked at, or else has an unmet goal and will be parked on it.
@@ -94,39 +102,45 @@ pub fn Thresholds.wake(edit self, key: read K, values: Map<K, V>) {
       }
     }
 
-    watch = @waiting[threshold]
+    watch = @waiting[number]
     if watch.goals[watch.blocker].1.is_reached_by(value) {
-      @advance(threshold, values)
+      @advance(number, values)
     } else {
-      staying.push(threshold)
+      staying.push(number)
     }
   }
 
   if not staying.is_empty() { @parked.get_or_insert(key, []).append(staying) }
 }
 
-fn Thresholds.advance(edit self, threshold: Threshold, values: Map<K, V>) {
+fn Thresholds.advance(edit self, number: Size, values: Map<K, V>) {
+  spec advanced = (old self).numbered(number)
+
   claim if (old self).is_tidy() {
-    @is_tidy() and identical(@stage(threshold), next_stage((old self).stage(threshold), values))
+    @is_tidy() and identical(@stage(advanced), next_stage((old self).stage(advanced), values))
   }
 
-  claim if @waiting.get(threshold) is some(watch) {
-    @is_parked(threshold) and not meets(values, watch.blocking())
+  claim if @waiting.get(number) is some(watch) {
+    @is_parked(number) and not meets(values, watch.blocking())
   }
 
   claim every other: Threshold {
-    other == threshold
-      or (identical(@stage(other), (old self).stage(other))
-        and identical(@waiting.get(other), (old @waiting).get(other))
+    other == advanced or identical(@stage(other), (old self).stage(other))
+  }
+
+  claim every other: Size {
+    other == number
+      or (identical(@waiting.get(other), (old @waiting).get(other))
         and if (old self).is_parked(other) { @is_parked(other) })
   }
 
-  edit watch = @waiting[threshold]
+  edit watch = @waiting[number]
   if find_unmet(watch.goals, watch.blocker, values) is some(blocker) {
     watch.blocker = blocker
-    @parked.get_or_insert(watch.goals[blocker].0, []).push(threshold)
+    @parked.get_or_insert(watch.goals[blocker].0, []).push(number)
   } else {
-    fired = @waiting.swap_remove(threshold) else panic("it was just found")
+    fired = @waiting.swap_remove(number) else panic("it was just found")
+    threshold = @numbered(number)
     @ready[threshold] = Ticket { threshold, goals: fired.goals }
   }
 }
@@ -162,7 +176,7 @@ pub fn Thresholds.status(
   is_frozen: fn(K) -> Bool,
 ) -> Status {
   if @ready.has(threshold) { return :ready }
-  watch = @waiting.get(threshold) else return :taken
+  watch = @waiting.get(threshold.number) else return :taken
   for goal in watch.goals {
     if is_frozen(goal.0) and not is_met(goal, values) { return :unreachable }
     if goal.1 is :at_least(floor) and values.get(goal.0) is some(value) {
@@ -215,8 +229,9 @@ pub spec type Stage<K, V> =
 
 pub spec fn Thresholds.stage(self, threshold: Threshold) -> Stage<K, V> {
   if @ready.get(threshold) is some(ticket) { return :ready(ticket.goals) }
-  if @waiting.get(threshold) is some(watch) { return :waiting(watch.goals) }
-  if threshold.number < @registered { :taken } else { :unused }
+  if threshold.map_id != @map_id { return :unused }
+  if @waiting.get(threshold.number) is some(watch) { return :waiting(watch.goals) }
+  if @has_issued(threshold) { :taken } else { :unused }
 }
 
 pub spec fn stage_for<K: Key, V: Join>(goals: [(K, Level<V>)], values: Map<K, V>) -> Stage<K, V> {
@@ -243,29 +258,29 @@ spec fn meets<K: Key, V: Join>(values: Map<K, V>, goal: (K, Level<V>)) -> Bool {
 
 // Each waiting threshold is parked on a goal that it hasn't met.
 pub spec fn Thresholds.is_sound(self, values: Map<K, V>) -> Bool {
-  @is_tidy() and every threshold, watch in @waiting {
-    @is_parked(threshold) and not meets(values, watch.blocking())
+  @is_tidy() and every number, watch in @waiting {
+    @is_parked(number) and not meets(values, watch.blocking())
   }
 }
 
 // The same, just after a change to `key`, which may have met the goals that are parked there.
 spec fn Thresholds.is_sound_apart_from(self, key: K, values: Map<K, V>) -> Bool {
-  @is_tidy() and every threshold, watch in @waiting {
-    @is_parked(threshold) and (watch.blocking().0 == key or not meets(values, watch.blocking()))
+  @is_tidy() and every number, watch in @waiting {
+    @is_parked(number) and (watch.blocking().0 == key or not meets(values, watch.blocking()))
   }
 }
 
 spec fn Thresholds.is_tidy(self) -> Bool {
-  (every threshold, _ in @waiting { threshold.number < @registered and not @ready.has(threshold) })
+  (every number, _ in @waiting { number < @registered and not @ready.has(@numbered(number)) })
     and every threshold, ticket in @ready {
-      threshold.number < @registered and ticket.threshold == threshold
+      @has_issued(threshold) and ticket.threshold == threshold
     }
 }
 
-spec fn Thresholds.is_parked(self, threshold: Threshold) -> Bool {
-  @waiting.get(threshold) is some(watch)
+spec fn Thresholds.is_parked(self, number: Size) -> Bool {
+  @waiting.get(number) is some(watch)
     and @parked.get(watch.blocking().0) is some(list)
-    and list.has(threshold)
+    and list.has(number)
 }
 
 spec fn Watch.blocking(self) -> (K, Level<V>) { @goals[@blocker] }

@@ -1,4 +1,6 @@
 import learnmap { LearningMap }
+import sim
+import tasks
 import learnmap/joins { Agree, Max, Union }
 
 test "a threshold fires once, on the first write that satisfies it" {
@@ -92,4 +94,33 @@ test "a reader can tell when a threshold will never fire" {
   expect map.status(frozen_short) == :unreachable and map.status(contradicted) == :waiting
   map.write(3, Agree(6), "ann")
   expect map.status(contradicted) == :unreachable
+}
+
+test "a map refuses another's threshold, and keeps its own reader's ticket" {
+  sim.allow_panics(2)
+  var first = LearningMap<Int, Max<Int>>.new(id: 1), second = LearningMap<Int, Max<Int>>.new(id: 2)
+  foreign = first.when(0, :written)
+  own = second.when(0, :written)
+  second.write(0, Max(1), "ann")
+  expect foreign != own and second.owns(own) and not second.owns(foreign)
+  expect_refusal(second, foreign)
+  expect second.take_ticket(own)?.threshold == own and second.owns(own)
+}
+
+test "a copy of a map has the thresholds from before it was made, and refuses a later one" {
+  sim.allow_panics(2)
+  var map = LearningMap<Int, Max<Int>>.new()
+  earlier = map.when_all([])
+  var snapshot = copy map
+  later = map.when_all([])
+  expect_refusal(snapshot, later)
+  expect snapshot.take_ticket(earlier) is not none and map.take_ticket(earlier) is not none
+}
+
+fn expect_refusal(map: LearningMap<Int, Max<Int>>, threshold: learnmap.Threshold) {
+  expect tasks.isolated(() => map.status(threshold)) fails tasks.StopReport { .. }
+  expect tasks.isolated(() => {
+    var scratch = copy map
+    scratch.take_ticket(threshold) is none
+  }) fails tasks.StopReport { .. }
 }
