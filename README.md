@@ -72,6 +72,8 @@ demo/main.stet is a whole program with a join of its own, in which friends settl
 ## Costs
 A write that adds something tests each threshold that's waiting on its own key, and no others. A key keeps the writes that added to it, for conflicts to name, unless its join says `never_conflicts`, as `Max`, `Min` and `Union` do. Two million writes to a million keys, each with a threshold, take about a second. But thresholds on the same key multiply with its writes: 10,000 of each take a quarter of a second.
 
+An `:at_least` threshold on a `Union` carries on from the member that it last found missing. So waiting for a million members, written singly, takes well under a second, whatever else the key holds. A `:passes` test, and the `covers` of a join of your own, start again on each write, so a slow one multiplies with the writes. If your values are large, give your join its own `covers` and `find_missing`, as `Union` does.
+
 ## What's proved
 The proofs are for `Max`, `Min`, `Agree` and `Union` of Int, with Int keys, and for calls that return.
 - The same writes to a new map, in any order and with any repeats, either always meet a conflict or always leave each key with the same value. That's the least value that covers all of the key's writes (proved.stet).

@@ -20,6 +20,16 @@ pub trait Join: Owned + Copy + Equal {
   // Whether this value already says all that `other` does. The default copies the value, so give a
   // large one a faster test.
   covers(self, other: Self) -> Bool { joined(self, other) == self }
+
+  // A waiting threshold calls this after each write, and passes back its last answer as `start`. If
+  // your values have many parts, number those of `other` from 0, and search from `start` for one
+  // that this value lacks. Return where to start next time, or none if nothing is missing. A large
+  // level then isn't tested from its beginning each time.
+  find_missing(self, other: Self, _start: Size) -> Size? {
+    claim if result is not none { not @covers(other) }
+
+    if @covers(other) { none } else { 0 }
+  }
 }
 
 // Returns the join of two values, or none if they conflict.
@@ -105,5 +115,18 @@ pub Union<T> is Join {
 
     // Comparing sizes first keeps a large threshold cheap to test until it's nearly reached.
     other.members.size <= @members.size and @members.has_all(other.members)
+  }
+
+  fn find_missing(self, other: Union<T>, start: Size) -> Size? {
+    proof if @members.has_all(other.members) {
+      pigeonhole(other.members.keys(), member => member, @members.keys())
+    }
+
+    if @members.size < other.members.size { return start }
+    for at in start..other.members.size {
+      if not @members.has(other.members.key_at(at)) { return at }
+    }
+
+    none
   }
 }

@@ -10,6 +10,7 @@ pub table Law     | wording: Str {
   associative     | "three values have to give the same join, or conflict, in either grouping"
   covers_agrees   | "a value has to cover another exactly when joining them adds nothing"
   never_conflicts | "values can't conflict if their type says never_conflicts"
+  missing_agrees  | "a value can't find a part missing from one that it covers"
 }
 
 // `samples` has the positions of the values that broke the law.
@@ -39,6 +40,13 @@ fn broken_by_pair<V: Join>(a: V, b: V) -> Law? {
   if joined(a, b) != joined(b, a) { return :commutative }
   if a.covers(b) != (joined(a, b) == a) { return :covers_agrees }
   if V.never_conflicts and a.conflicts_with(b) { return :never_conflicts }
+
+  // A threshold at b that a has held back has to be let go once b is written.
+  start = a.find_missing(b, 0) else return none
+  if a.covers(b) or (joined(a, b) is some(both) and both.find_missing(b, start) is not none) {
+    return :missing_agrees
+  }
+
   none
 }
 

@@ -20,6 +20,7 @@ data Latest { value: Int }
 data Midpoint { value: Int }
 data Careless { value: Int }
 data Boastful { value: Int }
+data Stuck { value: Int }
 
 Total is Join {
   fn join(edit self, other: Total) { @value += other.value }
@@ -45,6 +46,13 @@ Boastful is Join {
   fn conflicts_with(self, other: Boastful) -> Bool { @value != other.value }
 }
 
+Stuck is Join {
+  fn join(edit self, other: Stuck) { @value = max(@value, other.value) }
+  fn find_missing(self, other: Stuck, start: Size) -> Size? {
+    if start > 0 or @value < other.value { 1 } else { none }
+  }
+}
+
 test "each kind of mistake is found" {
   expect check([Total { value: 1 }]) fails BrokenLaw { law: :idempotent, samples: [0] }
   expect check([0, 8].map(value => Latest { value })) fails BrokenLaw {
@@ -60,6 +68,11 @@ test "each kind of mistake is found" {
   expect check([Careless { value: 1 }]) fails BrokenLaw { law: :covers_agrees, samples: [0, 0] }
   expect check([0, 8].map(value => Boastful { value })) fails BrokenLaw {
     law: :never_conflicts,
+    samples: [0, 1],
+  }
+
+  expect check([0, 8].map(value => Stuck { value })) fails BrokenLaw {
+    law: :missing_agrees,
     samples: [0, 1],
   }
 }

@@ -22,8 +22,10 @@ pub type Ticket<K, V> { pub readonly threshold: Threshold, pub readonly goals: L
 // `taken` once its ticket has been handed over.
 pub type Status = waiting | unreachable | ready | taken
 
-// `blocker` is the position of the goal on whose key the threshold is parked.
-type Watch<K, V> { goals: List<(K, Level<V>)>, blocker: Size } where blocker < goals.size
+// `blocker` is the position of the goal on whose key the threshold is parked. `progress` is how
+// much of that goal's level the key is known to have, which only saves time.
+type Watch<K, V> { goals: List<(K, Level<V>)>, blocker: Size, progress: Size = 0 }
+  where blocker < goals.size
 
 pub type Thresholds<K: Key + Owned + Copy, V: Join> {
   map_id: Int,
@@ -102,15 +104,23 @@ pub fn Thresholds.wake(edit self, key: read K, values: Map<K, V>) {
       }
     }
 
-    watch = @waiting[number]
-    if watch.goals[watch.blocker].1.is_reached_by(value) {
-      @advance(number, values)
-    } else {
+    if @waiting[number].is_still_blocked(value) {
       staying.push(number)
+    } else {
+      @advance(number, values)
     }
   }
 
   if not staying.is_empty() { @parked.get_or_insert(key, []).append(staying) }
+}
+
+// Tests the blocking goal from where the last test stopped. If that finds nothing missing,
+// `advance` tests the whole goal, so `progress` can't make a threshold fire early.
+fn Watch.is_still_blocked<K, V: Join>(edit self, value: V) -> Bool {
+  level = @goals[@blocker].1
+  :at_least(floor) = level else return not level.is_reached_by(value)
+  @progress = value.find_missing(floor, @progress) else return false
+  true
 }
 
 fn Thresholds.advance(edit self, number: Size, values: Map<K, V>) {
@@ -137,6 +147,7 @@ fn Thresholds.advance(edit self, number: Size, values: Map<K, V>) {
   edit watch = @waiting[number]
   if find_unmet(watch.goals, watch.blocker, values) is some(blocker) {
     watch.blocker = blocker
+    watch.progress = 0
     @parked.get_or_insert(watch.goals[blocker].0, []).push(number)
   } else {
     fired = @waiting.swap_remove(number) else panic("it was just found")

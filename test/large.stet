@@ -26,6 +26,25 @@ fn one_large_union() {
   check(map.take_ticket(complete) is not none and map.freeze(0)?.size() == count)
 }
 
+// The key is larger than the level from the start, so their sizes don't show that it falls short.
+fn large_union_among_other_members() {
+  var map = LearningMap<Int, Union<Int>>.new()
+  wanted = List.filled_by(count, n => n)
+  _ = map.when(0, :at_least(Union(wanted)))
+  _ = map.when(0, :at_least(Union(wanted.reversed())))
+  map.write(0, Union(wanted.map(n => count + n)), "others")
+
+  // This takes under a second, and hours if each write tests the level from its first member.
+  deadline = Clock.monotonic() + 60s
+  for n in wanted {
+    if Clock.monotonic() > deadline { panic("too slow") }
+    check(map.take_tickets().is_empty())
+    map.write(0, Union([n]), "worker")
+  }
+
+  check(map.take_tickets().size == 2)
+}
+
 fn one_threshold_on_many_keys() {
   var map = LearningMap<Int, Max<Int>>.new()
   all = map.when_all(List.filled_by(count, key => (key, Level<Max<Int>>.written)))
@@ -72,6 +91,7 @@ fn timed<E>(name: Str, work: fn() fails E) fails E {
 fn main() {
   timed("many keys", many_keys)
   timed("one large union", one_large_union)
+  timed("a large union among other members", large_union_among_other_members)
   timed("one threshold on many keys", one_threshold_on_many_keys)
   timed("many thresholds on one key", many_thresholds_on_one_key)
   timed("a conflict with a long history", conflict_with_a_long_history)

@@ -1,4 +1,4 @@
-import learnmap { LearningMap }
+import learnmap { LearningMap, Level }
 import sim
 import tasks
 import learnmap/joins { Agree, Max, Union }
@@ -40,6 +40,25 @@ test "a threshold on several keys waits for all of them" {
   }
 
   expect map.take_ticket(all) is not none
+}
+
+type Member = u8 where it < 5
+
+test "a threshold on unions fires on the write of its last member" (
+  goals: [(Bool, [Member; 3]); 3],
+  writes: List<(Bool, Member)>,
+) {
+  var map = LearningMap<Bool, Union<Member>>.new()
+  all = map.when_all(
+    goals.map(((key, members)) => (key, Level<Union<Member>>.at_least(Union(members))))
+  )
+  wanted = goals.flat_map(((key, members)) => members.map(member => (key, member)))
+  var missing = Set.of(wanted)
+  for (key, member) in writes + wanted {
+    map.write(key, Union<Member>([member]), "ann")
+    missing.swap_remove((key, member))
+    expect (map.status(all) == :ready) == missing.is_empty()
+  }
 }
 
 fn has_quorum(votes: Union<Text>, size: Int) -> Bool { votes.size() >= size }
