@@ -221,7 +221,7 @@ pub fn LearningMap.take_ticket(edit self, threshold: Threshold) -> Ticket<K, V>?
 
   claim (result is not none) == ((old self).stage(threshold) is :ready(_))
   claim if result is some(ticket) {
-    ticket.threshold == threshold and @stage(threshold) is :taken
+    ticket.threshold == threshold and (old self).is_due(ticket) and @stage(threshold) is :taken
   }
 
   claim every other: Threshold {
@@ -242,7 +242,7 @@ pub fn LearningMap.take_tickets(edit self) -> List<Ticket<K, V>> {
     }
   }
 
-  claim every ticket in result { (old self).stage(ticket.threshold) is :ready(_) }
+  claim every ticket in result { (old self).is_due(ticket) }
   claim result.all_distinct(ticket => ticket.threshold)
 
   @readers.take_tickets()
@@ -253,6 +253,12 @@ pub fn LearningMap.take_tickets(edit self) -> List<Ticket<K, V>> {
 // hopeless for another reason, such as a test that nothing passes.
 pub fn LearningMap.status(self, threshold: Threshold) -> Status {
   require @owns(threshold)
+
+  claim match result {
+    :waiting | :unreachable => @stage(threshold) is :waiting(_)
+    :ready => @stage(threshold) is :ready(_)
+    :taken => @stage(threshold) is :taken
+  }
 
   @readers.status(threshold, @values, key => @is_frozen(key))
 }
@@ -272,7 +278,7 @@ pub fn LearningMap.freeze(edit self, key: read K) -> ignorable V? {
 
 // Freezes every key, including those that haven't been written.
 pub fn LearningMap.freeze_all(edit self) {
-  claim every key: K { @is_frozen(key) }
+  claim @is_wholly_frozen() and every key: K { @is_frozen(key) }
 
   @is_all_frozen = true
 }
@@ -293,6 +299,21 @@ pub fn LearningMap.get(self, key: read K) -> read V? fails NotFrozen {
 // order of the writes.
 pub fn LearningMap.entries<K: Key + Owned + Copy + Ordered, V: Join>(self) -> List<(K, V)>
     fails NotFrozen {
+  claim succeeds == @is_wholly_frozen()
+  claim if succeeds {
+    every entry in result { @is_frozen(entry.0) and identical(@held(entry.0), entry.1) }
+  }
+
+  claim if succeeds {
+    every key: K {
+      @held(key) is none or any entry in result { entry.0 == key }
+    }
+  }
+
+  claim if succeeds {
+    every at in 1..result.size { result[at - 1].0 < result[at].0 }
+  }
+
   var entries = @unordered().into_list()
   entries.sort_with((a, b) => a.0 < b.0)
   entries
@@ -301,6 +322,11 @@ pub fn LearningMap.entries<K: Key + Owned + Copy + Ordered, V: Join>(self) -> Li
 // The same, for keys that can't be sorted. The order of the Map depends on that of the writes,
 // though `==` ignores it.
 pub fn LearningMap.unordered(self) -> Map<K, V> fails NotFrozen {
+  claim succeeds == @is_wholly_frozen()
+  claim if succeeds {
+    every key: K { @is_frozen(key) and identical(result.get(key), @held(key)) }
+  }
+
   if not @is_all_frozen { fail NotFrozen {} }
   @values
 }
@@ -309,6 +335,8 @@ pub fn LearningMap.unordered(self) -> Map<K, V> fails NotFrozen {
 
 // A key's value, whether or not it's frozen.
 pub spec fn LearningMap.held(self, key: K) -> V? { @values.get(key) }
+
+pub spec fn LearningMap.is_wholly_frozen(self) -> Bool { @is_all_frozen }
 
 pub spec fn LearningMap.keeps_frozen_keys(self, before: LearningMap<K, V>) -> Bool {
   every key: K {
@@ -352,6 +380,11 @@ pub type Stage<K, V> = thresholds.Stage<K, V>
 
 pub spec fn LearningMap.stage(self, threshold: Threshold) -> Stage<K, V> {
   @readers.stage(threshold)
+}
+
+// The ticket's threshold has fired, with these goals, and hasn't been taken.
+pub spec fn LearningMap.is_due(self, ticket: Ticket<K, V>) -> Bool {
+  @stage(ticket.threshold) is :ready(goals) and identical(goals, ticket.goals)
 }
 
 // Each threshold that was waiting has fired if its goals are now met, and the rest haven't moved.

@@ -51,6 +51,24 @@ fn use_with<V: Join>(value: V) {
 
 fn is_exactly<V: Join>(held: V, wanted: V) -> Bool { held == wanted }
 
+// The map's claims call the joins' own methods, so these say that each join does what its name
+// says.
+pub proof fn numbers_join_as_named(a: Int, b: Int) {
+  claim joined(Max(a), Max(b))?.value == max(a, b) and Max(a).covers(Max(b)) == (a >= b)
+  claim joined(Min(a), Min(b))?.value == min(a, b) and Min(a).covers(Min(b)) == (a <= b)
+  claim if joined(Agree(a), Agree(b)) is some(both) { both.value == a and a == b } else { a != b }
+  claim Agree(a).covers(Agree(b)) == (a == b)
+}
+
+pub proof fn unions_join_as_named(first: Union<Int>, second: Union<Int>, members: List<Int>) {
+  claim every n: Int { Union(members).has(n) == members.has(n) }
+  claim joined(first, second) is some(both)
+    and every n: Int { both.has(n) == (first.has(n) or second.has(n)) }
+  claim first.covers(second) == every n: Int {
+    if second.has(n) { first.has(n) }
+  }
+}
+
 // The map's claims about conflicts suppose this.
 proof fn conflicts_are_lawful<V: Join>() {
   claim V.never_conflicts or is_lawful<V>()
