@@ -32,6 +32,11 @@ fn large_union_among_other_members() {
   wanted = List.filled_by(count, n => n)
   _ = map.when(0, :at_least(Union(wanted)))
   _ = map.when(0, :at_least(Union(wanted.reversed())))
+
+  // This one gets to the end of another level first, and has to start the next from its beginning.
+  _ = map.when_all([(1, :at_least(Union(wanted))), (0, :at_least(Union(wanted)))])
+  map.write(1, Union(wanted.map(n => n - 1)), "all but the last")
+  map.write(1, Union([count - 1]), "the last")
   map.write(0, Union(wanted.map(n => count + n)), "others")
 
   // This takes under a second, and hours if each write tests the level from its first member.
@@ -42,7 +47,7 @@ fn large_union_among_other_members() {
     map.write(0, Union([n]), "worker")
   }
 
-  check(map.take_tickets().size == 2)
+  check(map.take_tickets().size == 3)
 }
 
 fn one_threshold_on_many_keys() {
