@@ -23,5 +23,5 @@
 - `take_tickets` gives tickets in the order that their thresholds were registered.
 - A ticket doesn't say which write fired it, or what the values were.
 - A `Threshold` only means something to the map that returned it, or to a later copy of that map. Any other map panics on it, unless that map has the same id and has registered as many thresholds.
-- If a user's join breaks the laws, a conflict may panic when it looks for the writes to name.
+- If a user's join breaks the laws, a conflict may panic when it looks for the writes to name. If its `find_missing` reports a part that isn't missing, a threshold may fire late or never.
 - Of two values that are `==` but can be told apart, such as 0.0 and -0.0, a key keeps the first.

@@ -75,15 +75,22 @@ A write that adds something tests each threshold that's waiting on its own key, 
 An `:at_least` threshold on a `Union` carries on from the member that it last found missing. So waiting for a million members, written singly, takes well under a second, whatever else the key holds. A `:passes` test, and the `covers` of a join of your own, start again on each write, so a slow one multiplies with the writes. If your values are large, give your join its own `covers` and `find_missing`, as `Union` does.
 
 ## What's proved
-The proofs are for `Max`, `Min`, `Agree` and `Union` of Int, with Int keys, and for calls that return.
-- The same writes to a new map, in any order and with any repeats, either always meet a conflict or always leave each key with the same value. That's the least value that covers all of the key's writes (proved.stet).
-- A write is refused exactly when it conflicts with the key's value, or would add to a frozen key. A refused write changes nothing, and no write changes another key.
-- `get` succeeds only for a frozen key, which stays frozen, and whose value never changes.
-- A threshold fires on the first write after which all of its goals are met, or at once if they already are. It never fires again, and its ticket is handed over once.
+The proofs are for `Max`, `Min`, `Agree` and `Union` of Int, and for one small join in which three values can conflict when no two do, all with Int keys. They're about calls that return, so they don't rule out a panic.
+- **Order.** The same writes to a new map, in any order, with any repeats and by `write` or `try_write`, either always meet a conflict or always leave each key with the same value. That's the least value that covers all of the key's writes.
+- **Refusals.** A write is refused exactly when it conflicts with the key's value, or would add to a frozen key. A refused write changes nothing, and no write changes another key.
+- **Freezing.** Only `freeze` and `freeze_all` freeze a key. It then stays frozen, and its value never changes. `get` gives a key's value exactly when it's frozen. `entries` and `unordered` only succeed when every key is, and then give them all, with `entries` in order of key.
+- **Thresholds.** A threshold fires on the first write after which all of its goals are met, or at once if they already are. Whatever calls follow on that map, its ticket waits until it's taken, is handed over once, and has the threshold's goals. `status` is right about whether it has fired, and whether its ticket was taken.
+- **Several maps.** A map doesn't accept a threshold from a map with a different id. Nothing is proved of two maps with the same id.
+- **Conflicts.** If a join can conflict, a key keeps each write that added to it, with its source, and its value is just what those writes say. A conflict names at least one of them and nothing else, and no value could include the named writes and the refused one. It leaves out no kept write that contradicts the refused one alone.
+- **Joins.** `Max` keeps the larger value, `Min` the smaller and `Union` the members of both, and `Agree` conflicts exactly when two values differ.
 
 ## What's only tested
-- Which writes a conflict names, `status`, `entries`, `unordered`, a ticket's `goals`, the order of `take_tickets`, and `laws.check`.
-- That each built-in join is the one that its name says, and that they work for other types, such as text and floats.
+- That a conflict names its writes oldest first and names none that it could do without, the key in a `Conflict`, what a `TooLate` holds, and their messages.
+- Whether `status` calls a threshold `:waiting` or `:unreachable`, the order of `take_tickets`, a union's `size`, `sorted` and `unordered`, and `laws.check`.
+- Other types, such as text and floats.
+- That proper use doesn't panic, as the search for a conflict's writes would if it found none.
 - Sharing a map between tasks, by simulation.
+- The costs. test/large.stet runs the large cases above and prints their times. Only that of a large union among other members has a limit.
 
-Nothing checks a join of your own unless you call `laws.check`. A NaN in a `Max`, `Min` or `Agree` is caught at run time, by a panic.
+## What's checked at run time
+A NaN in a `Max`, `Min` or `Agree` panics, and so does passing `take_ticket` or `status` a threshold that the map doesn't own. Nothing checks a join of your own unless you call `laws.check`.
