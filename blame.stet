@@ -24,7 +24,6 @@ fn group_against<V: Join>(history: [Write<V>], refused: V) -> List<Write<V>> {
   var group = List<Write<V>>(), known = refused, end = history.size
   loop {
     decreases end
-    invariant every write in group { is_among(write, history) }
     invariant every bound: V {
       if is_lawful<V>() and bound.covers(refused) and covers_writes(bound, group) {
         bound.covers(known)

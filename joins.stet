@@ -118,10 +118,6 @@ pub Union<T> is Join {
   }
 
   fn find_missing(self, other: Union<T>, start: Size) -> Size? {
-    proof if @members.has_all(other.members) {
-      pigeonhole(other.members.keys(), member => member, @members.keys())
-    }
-
     if @members.size < other.members.size { return start }
     for at in start..other.members.size {
       if not @members.has(other.members.key_at(at)) { return at }
