@@ -26,8 +26,6 @@ pub trait Join: Owned + Copy + Equal {
   // that this value lacks. Return where to start next time, or none if nothing is missing. A large
   // level then isn't tested from its beginning each time.
   find_missing(self, other: Self, _start: Size) -> Size? {
-    claim if result is not none { not @covers(other) }
-
     if @covers(other) { none } else { 0 }
   }
 }
@@ -118,6 +116,8 @@ pub Union<T> is Join {
   }
 
   fn find_missing(self, other: Union<T>, start: Size) -> Size? {
+    claim if result is not none { not @covers(other) }
+
     if @members.size < other.members.size { return start }
     for at in start..other.members.size {
       if not @members.has(other.members.key_at(at)) { return at }
