@@ -77,5 +77,26 @@ test "each kind of mistake is found" {
   }
 }
 
+// A count for each replica. Its search only moves on from a count that's matched exactly.
+data Picky { counts: [Int; 2] }
+
+Picky is Join {
+  fn join(edit self, other: Picky) {
+    for at, count in other.counts { @counts[at] = max(@counts[at], count) }
+  }
+
+  fn find_missing(self, other: Picky, start: Size) -> Size? {
+    if start > 0 and @counts[start] != other.counts[start] { return start }
+    [0, 1].find_where(at => @counts[at] < other.counts[at])
+  }
+}
+
+test "a search that's only wrong when a write goes past the level is found" {
+  expect check([[1, 0], [1, 1], [1, 2]].map(counts => Picky { counts })) fails BrokenLaw {
+    law: :missing_agrees,
+    samples: [0, 1, 2],
+  }
+}
+
 expect "{BrokenLaw { law: :idempotent, samples: [2] }}"
   == "joining a value with itself has to give that value, which isn't so for the samples at [2]"
