@@ -1,4 +1,5 @@
 import ./joins { Agree, Join, Max, Min, Union }
+import ./learnmap { LearningMap }
 
 test "the built-in joins obey the laws" (a: Int, b: Int, c: Int) {
   check([Max(a), Max(b), Max(c)])
@@ -95,6 +96,49 @@ test "a search that's only wrong when a write goes past the level is found" {
   expect check([[1, 0], [1, 1], [1, 2]].map(counts => Picky { counts })) fails BrokenLaw {
     law: :missing_agrees,
     samples: [0, 1, 2],
+  }
+}
+
+// A set of three flags. Its search is right except in one call, where it stays at `start`.
+data Flawed { flags: u8, flaw: Search }
+data Search { held: u8, level: u8, start: Size }
+
+Flawed is Join {
+  fn join(edit self, other: Flawed) { @flags |= other.flags }
+  fn find_missing(self, other: Flawed, start: Size) -> Size? {
+    search = Search { held: @flags, level: other.flags, start }
+    if search == @flaw { return start }
+    for at in start..3 {
+      if (other.flags & ~@flags & (u8(1) << at)) != 0 { return at }
+    }
+
+    none
+  }
+}
+
+// Whether some three of the values, written to a real map, reach the level without firing it.
+fn can_hold_back_ticket(level: Flawed, values: [Flawed]) -> Bool {
+  values.any(a => values.any(b => values.any(c => {
+    var map = LearningMap<Int, Flawed>.new()
+    threshold = map.when(0, :at_least(level))
+    for value in [a, b, c] { _ = map.try_write(0, value, "ann") }
+    map.status(threshold) == :waiting and map.freeze(0)?.covers(level) == true
+  })))
+}
+
+test "a search is refused exactly when writing the samples can hold back a ticket" {
+  flaw = Search { held: u8(each(0..8)), level: u8(each(0..8)), start: each(0..3) }
+  values = List.filled_by(8, flags => Flawed { flags: u8(flags), flaw })
+  level = values[flaw.level]
+  for at, first in values {
+    for second in values[at..] {
+      samples = [level, first, second]
+      if can_hold_back_ticket(level, samples) {
+        expect check(samples) fails BrokenLaw { law: :missing_agrees, .. }
+      } else {
+        check(samples)
+      }
+    }
   }
 }
 
