@@ -31,6 +31,9 @@ pub fn check<V: Join>(samples: [V]) fails BrokenLaw {
       if broken_by_pair(a, b) is some(law) { fail BrokenLaw { law, samples: [i, j] } }
       for k, c in samples {
         if not is_associative(a, b, c) { fail BrokenLaw { law: :associative, samples: [i, j, k] } }
+        if holds_back_ticket(b, [a, c, b]) {
+          fail BrokenLaw { law: :missing_agrees, samples: [i, j, k] }
+        }
       }
     }
   }
@@ -40,14 +43,25 @@ fn broken_by_pair<V: Join>(a: V, b: V) -> Law? {
   if joined(a, b) != joined(b, a) { return :commutative }
   if a.covers(b) != (joined(a, b) == a) { return :covers_agrees }
   if V.never_conflicts and a.conflicts_with(b) { return :never_conflicts }
+  if holds_back_ticket(b, [a, b]) { return :missing_agrees }
+  none
+}
 
-  // A threshold at b that a has held back has to be let go once b is written.
-  start = a.find_missing(b, 0) else return none
-  if a.covers(b) or (joined(a, b) is some(both) and both.find_missing(b, start) is not none) {
-    return :missing_agrees
+// Follows a threshold through these writes to its key, and returns whether `find_missing` would
+// keep it waiting on the write that reaches its level.
+fn holds_back_ticket<V: Join>(level: V, writes: [V]) -> Bool {
+  var held: V? = none, start: Size = 0
+  for write in writes {
+    grown = (if held is some(known) { joined(known, write) } else { write }) else continue
+    if grown == held { continue }
+
+    missing = grown.find_missing(level, start)
+    if grown.covers(level) { return missing is not none }
+    held = grown
+    start = missing else 0
   }
 
-  none
+  false
 }
 
 fn is_associative<V: Join>(a: V, b: V, c: V) -> Bool {
