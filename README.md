@@ -46,7 +46,7 @@ the write to port by bob conflicts with what ann wrote
 The map is a plain value that never waits. Tasks can share one through a `shared port`, as in tests/workers.tests.
 
 ## Joins
-`learnmap/joins` has `Max`, `Min`, `Union` and `Agree`. For your own type, say how to join two values, and when they conflict, if they can. Then test it with `laws.check`, since a join such as a sum would make the order matter.
+`learnmap/joins` has `Max`, `Min`, `Union` and `Agree`. For your own type, say how to join two values, and when they conflict, if they can. Then test it with `laws.check`, since a join such as a sum would make the order matter. Have the samples generated, so that they include values that you didn't think of.
 
 ```stet
 import local/learnmap/joins { Join }
@@ -60,7 +60,7 @@ Options is Join {
   fn conflicts_with(self, other: Options) -> Bool { (@bits & other.bits) == 0 }
 }
 
-expect laws.check(List.filled_by(15, n => Options { bits: u8(n + 1) })) == ()
+test "Options obeys the laws of a join" (samples: [Options; 4]) { laws.check(samples) }
 ```
 demo/main.stet is a whole program with a join of its own, in which friends settle on a time to meet.
 
