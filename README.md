@@ -52,8 +52,8 @@ The map is a plain value that never waits. Tasks can share one through a `shared
 import local/learnmap/joins { Join }
 import local/learnmap/laws
 
-// The options that are still possible, one to a bit.
-data Options { bits: u8 }
+// The options that are still possible, one to a bit. A value with none would conflict with itself.
+data Options { bits: u8 } where bits != 0
 
 Options is Join {
   fn join(edit self, other: Options) { @bits &= other.bits }

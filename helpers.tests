@@ -1,7 +1,7 @@
 import ./joins { Join }
 
 // The options that are still possible, one to a bit. Three of these can conflict when no two do.
-pub data Options { bits: u8 }
+pub data Options { bits: u8 } where bits != 0
 
 pub Options is Join {
   fn join(edit self, other: Options) { @bits &= other.bits }

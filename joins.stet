@@ -14,7 +14,8 @@ pub trait Join: Owned + Copy + Equal {
   // Adds what `other` says to this value. It's never called on two values that conflict.
   join(edit self, other: Self)
 
-  // Whether the two values can't both be true.
+  // Whether the two values can't both be true. No value may conflict with itself, so rule out one
+  // that can't be true with a `where`.
   conflicts_with(self, _other: Self) -> Bool uses nothing { false }
 
   // Whether this value already says all that `other` does. The default copies the value, so give a

@@ -13,7 +13,7 @@ cat > src/main.stet <<'END'
 import local/learnmap { LearningMap }
 import local/learnmap/joins { Join }
 
-data Options { bits: u8 }
+data Options { bits: u8 } where bits != 0
 
 Options is Join {
   fn join(edit self, other: Options) { @bits &= other.bits }

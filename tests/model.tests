@@ -8,7 +8,7 @@ type Place = left | middle | right
 type Bits = u8 where 1 <= it <= 15
 
 // The options that are still possible, one to a bit. This both grows and conflicts.
-data Options { bits: u8 }
+data Options { bits: u8 } where bits != 0
 
 Options is Join {
   fn join(edit self, other: Options) { @bits &= other.bits }
