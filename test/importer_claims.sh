@@ -11,16 +11,37 @@ cd app
 
 cat > src/main.stet <<'END'
 import local/learnmap { LearningMap }
-import local/learnmap/joins { Join }
+import local/learnmap/joins { Join, Union }
 
 data Score { points: Int }
+data Flags { bits: u8 }
+data Tags { names: Set<Text> }
+type Vote = undecided | yes | no
 
 Score is Join {
   fn join(edit self, other: Score) { @points = max(@points, other.points) }
 }
 
+Flags is Join {
+  fn join(edit self, other: Flags) { @bits |= other.bits }
+}
+
+Tags is Join {
+  fn join(edit self, other: Tags) { @names.add_all(other.names) }
+  fn covers(self, other: Tags) -> Bool { @names.has_all(other.names) }
+}
+
+Vote is Join {
+  fn join(edit self, other: Vote) {
+    if self is :undecided { self = other }
+  }
+
+  fn conflicts_with(self, other: Vote) -> Bool { (self, other) is (:yes, :no) | (:no, :yes) }
+}
+
 fn note<V: Join>(edit map: LearningMap<Int, V>, value: V) {
-  claim map.keeps_frozen_keys(old map)
+  claim map.keeps_frozen_keys(old map) and map.has_fired_what_is_met(old map)
+  claim if (old map).can_explain_values() { map.can_explain_values() }
 
   _ = map.try_write(1, value, "ann")
 }
@@ -32,6 +53,10 @@ fn use_with<V: Join>(value: V) {
 
 fn main() {
   use_with(Score { points: 1 })
+  use_with(Flags { bits: 1 })
+  use_with(Tags { names: Set() })
+  use_with(Vote.yes)
+  use_with(Union<Text>(["a"]))
 }
 END
 
