@@ -30,4 +30,5 @@ END
 
 stet add "$package" local/learnmap
 stet prove
+if stet prove 2>&1 | grep '^Proved'; then exit 1; fi
 test "$(stet run src/main.stet)" = "ready true"
