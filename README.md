@@ -79,14 +79,14 @@ The proofs are for `Max`, `Min`, `Agree` and `Union` of Int, and for one small j
 - **Order.** The same writes to a new map, in any order, with any repeats and by `write` or `try_write`, either always meet a conflict or always leave each key with the same value. That's the least value that covers all of the key's writes.
 - **Refusals.** A write is refused exactly when it conflicts with the key's value, or would add to a frozen key. A refused write changes nothing, and no write changes another key.
 - **Freezing.** Only `freeze` and `freeze_all` freeze a key. It then stays frozen, and its value never changes. `get` gives a key's value exactly when it's frozen. `entries` and `unordered` only succeed when every key is, and then give them all, with `entries` in order of key.
-- **Thresholds.** A threshold fires on the first write after which all of its goals are met, or at once if they already are. Whatever calls follow on that map, its ticket waits until it's taken, is handed over once, and has the threshold's goals. `status` is right about whether it has fired, and whether its ticket was taken.
+- **Thresholds.** A threshold fires on the first write after which all of its goals are met, or at once if they already are. Whatever calls follow on that map, its ticket waits until it's taken, is handed over once, and has the threshold's goals. `status` is right about whether it has fired, and whether its ticket was taken. It calls one that hasn't fired `:unreachable` exactly when a key is frozen short of its level or conflicts with it, and that one then never fires.
 - **Several maps.** A map doesn't accept a threshold from a map with a different id. Nothing is proved of two maps with the same id.
 - **Conflicts.** If a join can conflict, a key keeps each write that added to it, with its source, and its value is just what those writes say. A conflict names at least one of them and nothing else, and no value could include the named writes and the refused one. It leaves out no kept write that contradicts the refused one alone.
 - **Joins.** `Max` keeps the larger value, `Min` the smaller and `Union` the members of both, and `Agree` conflicts exactly when two values differ.
 
 ## What's only tested
 - That a conflict names its writes oldest first and names none that it could do without, the key in a `Conflict`, what a `TooLate` holds, and their messages.
-- Whether `status` calls a threshold `:waiting` or `:unreachable`, the order of `take_tickets`, a union's `size`, `sorted` and `unordered`, and `laws.check`.
+- The order of `take_tickets`, a union's `size`, `sorted` and `unordered`, and `laws.check`.
 - Other types, such as text and floats.
 - That proper use doesn't panic, as the search for a conflict's writes would if it found none.
 - Sharing a map between tasks, by simulation.

@@ -7,7 +7,7 @@ pub module
 
 import ./blame { is_fair_blame, is_join_of, is_lawful }
 import ./joins { Join, joined }
-import ./thresholds { Thresholds, next_stage, stage_for }
+import ./thresholds { Thresholds, meets, next_stage, stage_for }
 
 pub type LearningMap<K: Key + Owned + Copy, V: Join> {
   values: Map<K, V>,
@@ -255,7 +255,8 @@ pub fn LearningMap.status(self, threshold: Threshold) -> Status {
   require @owns(threshold)
 
   claim match result {
-    :waiting | :unreachable => @stage(threshold) is :waiting(_)
+    :waiting => @stage(threshold) is :waiting(goals) and not @rules_out(goals)
+    :unreachable => @stage(threshold) is :waiting(goals) and @rules_out(goals)
     :ready => @stage(threshold) is :ready(_)
     :taken => @stage(threshold) is :taken
   }
@@ -385,6 +386,16 @@ pub spec fn LearningMap.stage(self, threshold: Threshold) -> Stage<K, V> {
 // The ticket's threshold has fired, with these goals, and hasn't been taken.
 pub spec fn LearningMap.is_due(self, ticket: Ticket<K, V>) -> Bool {
   @stage(ticket.threshold) is :ready(goals) and identical(goals, ticket.goals)
+}
+
+// A goal's key is frozen short of its level, or holds a value that conflicts with it.
+pub spec fn LearningMap.rules_out(self, goals: [(K, Level<V>)]) -> Bool {
+  any goal in goals {
+    (@is_frozen(goal.0) and not meets(@values, goal))
+      or (goal.1 is :at_least(floor)
+        and @held(goal.0) is some(value)
+        and value.conflicts_with(floor))
+  }
 }
 
 // Each threshold that was waiting has fired if its goals are now met, and the rest haven't moved.

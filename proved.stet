@@ -46,6 +46,7 @@ fn use_with<V: Join>(value: V) {
   _ = map.entries()
   _ = orders_agree([(0, value, :write)], [(0, value, :try_write)], 0)
   _ = count_tickets(edit map, [(0, :at_least(value))], [:write(0, value)])
+  _ = gives_up_too_soon(edit map, threshold, [:write(0, value)])
   _ = is_mistaken_for_own<V>(1, 2, [(0, :at_least(value))], [:write(0, value)], [:freeze_all])
 }
 
@@ -211,6 +212,24 @@ fn count_tickets<V: Join>(
   if map.take_ticket(mine) is none { count } else { count + 1 }
 }
 
+// A reader who stops waiting for an `unreachable` threshold misses nothing, whatever calls follow.
+fn gives_up_too_soon<V: Join>(
+  edit map: LearningMap<Int, V>,
+  mine: Threshold,
+  calls: [Call<V>],
+) -> Bool {
+  claim not result
+
+  if map.status(mine) is not :unreachable { return false }
+  for call in calls {
+    invariant map.stage(mine) is :waiting(goals) and map.rules_out(goals)
+
+    if hands_over(edit map, call, mine) { return true }
+  }
+
+  map.status(mine) is not :unreachable
+}
+
 // Whatever two maps with different ids have been through, one doesn't accept the other's threshold.
 fn is_mistaken_for_own<V: Join>(
   my_id: Int,
@@ -239,6 +258,10 @@ fn hands_over<V: Join>(edit map: LearningMap<Int, V>, call: Call<V>, mine: Thres
     }
     :ready(_) => if result { map.stage(mine) is :taken } else { map.stage(mine) is :ready(_) }
     :taken => not result and map.stage(mine) is :taken
+  }
+
+  claim if (old map).stage(mine) is :waiting(goals) and (old map).rules_out(goals) {
+    identical(map.stage(mine), (old map).stage(mine)) and map.rules_out(goals)
   }
 
   match call {

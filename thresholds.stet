@@ -258,7 +258,7 @@ spec fn meets_all<K: Key, V: Join>(values: Map<K, V>, goals: [(K, Level<V>)]) ->
   every goal in goals { meets(values, goal) }
 }
 
-spec fn meets<K: Key, V: Join>(values: Map<K, V>, goal: (K, Level<V>)) -> Bool {
+pub spec fn meets<K: Key, V: Join>(values: Map<K, V>, goal: (K, Level<V>)) -> Bool {
   opaque  // Most proofs needn't look inside a user's join, and some get stuck if they do.
   value = values.get(goal.0) else return false
   match goal.1 {
