@@ -82,12 +82,12 @@ The proofs are for `Max`, `Min`, `Agree` and `Union` of Int, and for one small j
 - **Thresholds.** A threshold fires on the first write after which all of its goals are met, or at once if they already are. Whatever calls follow on that map, its ticket waits until it's taken, is handed over once, and has the threshold's goals. `status` is right about whether it has fired, and whether its ticket was taken. It calls one that hasn't fired `:unreachable` exactly when a key is frozen short of its level or conflicts with it, and that one then never fires.
 - **Several maps.** A map doesn't accept a threshold from a map with a different id. Nothing is proved of two maps with the same id.
 - **Conflicts.** If a join can conflict, a key keeps each write that added to it, with its source, and its value is just what those writes say. A conflict names at least one of them and nothing else, and no value could include the named writes and the refused one. It leaves out no kept write that contradicts the refused one alone.
-- **Joins.** `Max` keeps the larger value, `Min` the smaller and `Union` the members of both, and `Agree` conflicts exactly when two values differ.
+- **Joins.** `Max` keeps the larger value, `Min` the smaller and `Union` the members of both, and `Agree` conflicts exactly when two values differ. A union's `size`, `sorted` and `unordered` agree with its members. The default `covers` and `conflicts_with` are right for a join that keeps the larger number.
 
 ## What's only tested
 - That a conflict names its writes oldest first and names none that it could do without, the key in a `Conflict`, what a `TooLate` holds, and their messages.
-- The order of `take_tickets`, a union's `size`, `sorted` and `unordered`, and `laws.check`.
-- Other types, such as text and floats.
+- The order of `take_tickets`, and `laws.check`.
+- Other types, such as text and floats, and other joins, such as this page's `Options`.
 - That proper use doesn't panic, as the search for a conflict's writes would if it found none.
 - Sharing a map between tasks, by simulation.
 - The costs. test/large.stet runs the large cases above and prints their times. Only that of a large union among other members has a limit.

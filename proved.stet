@@ -70,6 +70,29 @@ pub proof fn unions_join_as_named(first: Union<Int>, second: Union<Int>, members
   }
 }
 
+// A reader's test, such as a quorum, sees a union through these.
+pub proof fn unions_show_their_members(union: Union<Int>) {
+  spec sorted = union.sorted()
+
+  claim every n: Int {
+    sorted.has(n) == union.has(n) and union.unordered().has(n) == union.has(n)
+  }
+
+  claim sorted.size == union.size() and every at in 1..sorted.size { sorted[at - 1] < sorted[at] }
+}
+
+// A join that leaves all that it can to the trait's defaults, as a user's often will.
+data Highest { value: Int }
+
+Highest is Join {
+  fn join(edit self, other: Highest) { @value = max(@value, other.value) }
+}
+
+pub proof fn defaults_follow_the_join(a: Int, b: Int) {
+  claim Highest { value: a }.covers(Highest { value: b }) == (a >= b)
+  claim not Highest { value: a }.conflicts_with(Highest { value: b })
+}
+
 // The map's claims about conflicts suppose this.
 proof fn conflicts_are_lawful<V: Join>() {
   claim V.never_conflicts or is_lawful<V>()
