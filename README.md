@@ -77,7 +77,7 @@ An `:at_least` threshold on a `Union` carries on from the member that it last fo
 ## What's proved
 The proofs are for `Max`, `Min`, `Agree` and `Union` of Int, and for one small join in which three values can conflict when no two do, all with Int keys. They're about calls that return, so they don't rule out a panic.
 - **Order.** The same writes to a new map, in any order, with any repeats and by `write` or `try_write`, either always meet a conflict or always leave each key with the same value. That's the least value that covers all of the key's writes.
-- **Refusals.** A write is refused exactly when it conflicts with the key's value, or would add to a frozen key. A refused write changes nothing, and no write changes another key.
+- **Refusals.** A write is refused exactly when it conflicts with the key's value, or would add to a frozen key. Its `Conflict` or `TooLate` has that write's key and source. A refused write changes nothing, and no write changes another key.
 - **Freezing.** Only `freeze` and `freeze_all` freeze a key. It then stays frozen, and its value never changes. `get` gives a key's value exactly when it's frozen. `entries` and `unordered` only succeed when every key is, and then give them all, with `entries` in order of key.
 - **Thresholds.** A threshold fires on the first write after which all of its goals are met, or at once if they already are. Whatever calls follow on that map, its ticket waits until it's taken, is handed over once, and has the threshold's goals. `status` is right about whether it has fired, and whether its ticket was taken. It calls one that hasn't fired `:unreachable` exactly when a key is frozen short of its level or conflicts with it, and that one then never fires.
 - **Several maps.** A map doesn't accept a threshold from a map with a different id. Nothing is proved of two maps with the same id.
@@ -85,7 +85,7 @@ The proofs are for `Max`, `Min`, `Agree` and `Union` of Int, and for one small j
 - **Joins.** `Max` keeps the larger value, `Min` the smaller and `Union` the members of both, and `Agree` conflicts exactly when two values differ. A union's `size`, `sorted` and `unordered` agree with its members. The default `covers` and `conflicts_with` are right for a join that keeps the larger number.
 
 ## What's only tested
-- That a conflict names its writes oldest first and names none that it could do without, the key in a `Conflict`, what a `TooLate` holds, and their messages.
+- That a conflict names its writes oldest first and names none that it could do without, and the failures' messages.
 - The order of `take_tickets`, and `laws.check`.
 - Other types, such as text and floats, and other joins, such as this page's `Options`.
 - That proper use doesn't panic, as the search for a conflict's writes would if it found none.

@@ -110,7 +110,11 @@ pub fn LearningMap.write<K: Key + Owned + Copy + Shown, V: Join>(
   spec is_news = not (before is some(known) and known.covers(old value))
 
   claim fails == (is_conflict or (is_news and (old self).is_frozen(key)))
-  claim if is_conflict { fails Conflict }
+  claim if is_conflict { fails Conflict(conflict) and conflict.key == "{key}" }
+  claim if fails and not is_conflict {
+    fails TooLate(late) and late.key == "{key}" and late.source == source
+  }
+
   claim if fails Conflict(conflict) and is_lawful<V>() {
     conflict.source == source and any named: List<Write<V>> {
       is_fair_blame(named, @kept(key), old value)

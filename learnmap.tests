@@ -95,6 +95,7 @@ expect "{Conflict { key: "port", source: "dee", earlier: ["ann", "bob"] }}"
   == "the write to port by dee conflicts with what ann, bob wrote"
 
 expect "{TooLate { key: "port", source: "dee" }}" == "the write to port by dee adds to a frozen key"
+expect "{NotFrozen {}}" == "an exact value can't be read until it's frozen"
 
 test "a conflict among three writes names all three, and no refused one" {
   var map = LearningMap<Text, Options>.new()
