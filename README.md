@@ -41,7 +41,7 @@ the write to port by bob conflicts with what ann wrote
 | `get(key)` | Lends a frozen key's value. It fails with `NotFrozen` for any other key. |
 | `freeze_all()`, `entries()` | Freezes every key, and then lists the entries by key. Use `unordered()` if the keys can't be sorted. |
 
-**If you have several maps, give each its own id,** such as a constant or `random_id(Int.max_value())`. Maps with the same id can't tell their thresholds apart, so asking the wrong one may take a ticket that its own reader then never gets. A copy of a map has the same id, and its own ticket for each threshold that it was copied with.
+**If you have several maps, give each its own id,** such as a constant or `random_id(Int.max_value())`. Maps with the same id can't tell their thresholds apart, so asking the wrong one may take a ticket that its own reader then never gets. A copy of a map has the same id, and its own ticket for each threshold that it was copied with. So two copies can't tell apart the thresholds that each registers afterward.
 
 The map is a plain value that never waits. Tasks can share one through a `shared port`, as in tests/workers.tests.
 
@@ -66,13 +66,19 @@ demo/main.stet is a whole program with a join of its own, in which friends settl
 
 ## What still depends on the order
 - Which of two conflicting writes is refused, and whether a write gets in before a freeze. Freeze a key once its writers are done.
-- Whether a write "added anything", and the order of an `unordered()` result.
+- Whether a write "added anything", and so whether a conflict can name it. Of two workers who wrote the same value, only the first is named.
+- The order of an `unordered()` result.
+- Which of two values a key keeps, if they're `==` but can be told apart, as 0.0 and -0.0 can. It keeps the first.
 - A `:passes` test that can stop passing as the value grows, such as "has exactly two members".
 
 ## Costs
 A write that adds something tests each threshold that's waiting on its own key, and no others. A key keeps the writes that added to it, for conflicts to name, unless its join says `never_conflicts`, as `Max`, `Min` and `Union` do. Two million writes to a million keys, each with a threshold, take about a second. But thresholds on the same key multiply with its writes: 10,000 of each take a quarter of a second.
 
 An `:at_least` threshold on a `Union` carries on from the member that it last found missing. So waiting for a million members, written singly, takes well under a second, whatever else the key holds. A `:passes` test, and the `covers` of a join of your own, start again on each write, so a slow one multiplies with the writes. If your values are large, give your join its own `covers` and `find_missing`, as `Union` does.
+
+`status` goes through all of a waiting threshold's goals, so after each write call `take_ticket`, which doesn't. Asking for the status of a threshold on 40,000 keys after each of their writes takes about 3 seconds.
+
+A conflict goes through all of its key's kept writes, and copies those that it names. If none contradicts the refused write alone, it goes through them again for each one that it names. A conflict that takes 10,000 writes together costs about a second, and one that takes 40,000 about 15.
 
 ## What's proved
 The proofs are for `Max`, `Min`, `Agree` and `Union` of Int, and for one small join in which three values can conflict when no two do, all with Int keys. They're about calls that return, so they don't rule out a panic.
@@ -90,7 +96,7 @@ The proofs are for `Max`, `Min`, `Agree` and `Union` of Int, and for one small j
 - Other types, such as text and floats, and other joins, such as this page's `Options`.
 - That proper use doesn't panic, as the search for a conflict's writes would if it found none.
 - Sharing a map between tasks, by simulation.
-- The costs. test/large.stet runs the large cases above and prints their times. Only that of a large union among other members has a limit.
+- The costs. test/large.stet runs the large cases above and prints their times, apart from those of `status` and of a large group of writes, which were timed by hand. Only that of a large union among other members has a limit.
 
 ## What's checked at run time
-A NaN in a `Max`, `Min` or `Agree` panics, and so does passing `take_ticket` or `status` a threshold that the map doesn't own. Nothing checks a join of your own unless you call `laws.check`.
+A NaN in a `Max`, `Min` or `Agree` panics, and so does passing `take_ticket` or `status` a threshold that the map doesn't own. Nothing checks a join of your own unless you call `laws.check`, which tries up to three of your samples at a time.

@@ -18,8 +18,8 @@ Threshold is Ordered
 // write that did, since those depend on the order of the writes.
 pub type Ticket<K, V> { pub readonly threshold: Threshold, pub readonly goals: List<(K, Level<V>)> }
 
-// A threshold is `unreachable` if no write could make it fire. It's `ready` once it has fired, and
-// `taken` once its ticket has been handed over.
+// An `unreachable` threshold will never fire, and a `waiting` one may. It's `ready` once it has
+// fired, and `taken` once its ticket has been handed over.
 pub type Status = waiting | unreachable | ready | taken
 
 // `blocker` is the position of the goal on whose key the threshold is parked. `progress` is how
