@@ -245,6 +245,7 @@ fn gives_up_too_soon<V: Join>(
 
   if map.status(mine) is not :unreachable { return false }
   for call in calls {
+    // A frozen key never changes, and a value that conflicts with a level still does as it grows.
     invariant map.stage(mine) is :waiting(goals) and map.rules_out(goals)
 
     if hands_over(edit map, call, mine) { return true }
