@@ -176,23 +176,41 @@ pub fn LearningMap.try_write(edit self, key: read K, take value: V, source: Str)
   claim if result is :added { @has_kept(key, old value, source, old self) }
   claim @has_fired_what_is_met(old self)
 
-  if @values.get(key) is some(held) {
-    if held.conflicts_with(value) {
-      history = @history.get(key) else panic("values conflict, but their type says never_conflicts")
-      return :conflict(blame.writes_against(history, value))
-    }
+  match @judge(key, value) {
+    :conflict => :conflict(blame.writes_against(@history_of(key), value))
+    :already_known => :already_known
+    :too_late => :too_late
+    :adds => {
+      if not V.never_conflicts {
+        @history.get_or_insert(key, []).push(Write { source, value })
+      }
 
+      join_into(edit @values, key, value)
+      @readers.wake(key, @values)
+      :added
+    }
+  }
+}
+
+type Verdict = conflict | already_known | too_late | adds
+
+// Decides what a write of this value would come to.
+fn LearningMap.judge(self, key: read K, value: V) -> Verdict {
+  if @values.get(key) is some(held) {
+    if held.conflicts_with(value) { return :conflict }
     if held.covers(value) { return :already_known }
   }
 
-  if @is_frozen(key) { return :too_late }
-  if not V.never_conflicts {
-    @history.get_or_insert(key, []).push(Write { source, value })
-  }
+  if @is_frozen(key) { :too_late } else { :adds }
+}
 
-  if edit @values.get(key) is some(held) { held.join(value) } else { @values.set(key, value) }
-  @readers.wake(key, @values)
-  :added
+// The kept writes of a key that has a value, and whose join can conflict.
+fn LearningMap.history_of(self, key: read K) -> [Write<V>] {
+  @history.get(key) else panic("values conflict, but their type says never_conflicts")
+}
+
+fn join_into<K: Key + Owned + Copy, V: Join>(edit values: Map<K, V>, key: read K, take value: V) {
+  if edit values.get(key) is some(held) { held.join(value) } else { values.set(key, value) }
 }
 
 // Registers a threshold on one key. It fires on the first write that brings the key to the level,
