@@ -14,6 +14,36 @@ pub fn writes_against<V: Join>(history: [Write<V>], refused: V) -> List<Write<V>
   if direct.is_empty() { group_against(history, refused) } else { direct }
 }
 
+// What one map has for a key: its kept writes, and the value that they make up.
+pub data Side<V> { writes: [Write<V>], value: read V }
+
+// Given two sides whose values conflict, returns the writes of each that contradict a single write
+// of the other, oldest first. If there are none, it returns a group that contradict together.
+pub fn writes_between<V: Join>(ours: Side<V>, theirs: Side<V>) -> (List<Write<V>>, List<Write<V>>) {
+  // A write can only contradict one of the other side's if it contradicts their join. Testing that
+  // first saves trying every pair from two long histories.
+  our_suspects = ours.writes.filter(write => theirs.value.conflicts_with(write.value))
+  their_suspects = theirs.writes.filter(write => ours.value.conflicts_with(write.value))
+  our_direct = opposed_by(our_suspects, their_suspects)
+  if not our_direct.is_empty() { return (our_direct, opposed_by(their_suspects, our_direct)) }
+
+  // Each write in our group is needed against all of theirs, so it's still needed against fewer.
+  our_group = group_against(ours.writes, theirs.value)
+  (our_group, group_against(theirs.writes, join_of(our_group)))
+}
+
+fn opposed_by<V: Join>(writes: [Write<V>], others: [Write<V>]) -> List<Write<V>> {
+  writes.filter(write => others.any(other => write.value.conflicts_with(other.value)))
+}
+
+fn join_of<V: Join>(writes: [Write<V>]) -> V {
+  require writes.size > 0
+
+  var so_far = writes[0].value
+  for at in 1..writes.size { so_far.join(writes[at].value) }
+  so_far
+}
+
 // The first write that turns a run of the history into a conflict has to be in the group. So this
 // takes that write, and searches the ones before it again, until the group is enough by itself.
 // None of its writes can then be left out.

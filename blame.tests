@@ -32,7 +32,7 @@ test "the named writes contradict the refused one, and none is a bystander" {
 
 test "the same holds for long histories" (ruled_out: List<u8>, wanted: u8) {
   // Each write rules out at most two options, and never the first.
-  masks = ruled_out.map(n => ~((u8(1) << (n % 8)) | (u8(1) << (n / 32))) | 1)
+  masks = ruled_out.map(n => ruling_out_two(n) | 1)
   if wanted > 1 { check_blame(masks, wanted & 0xfe) }
 }
 
@@ -56,4 +56,59 @@ fn check_blame(masks: [u8], bits: u8) {
     rest = named.filter(write => write != spared)
     expect not conflict_together(rest.map(write => write.value), refused)
   }
+}
+
+fn common_bits(writes: [Write<Options>]) -> u8 {
+  var bits: u8 = 0xff
+  for write in writes { bits &= write.value.bits }
+  bits
+}
+
+test "between two histories, every contradicting pair is named, or else a group with no bystander" {
+  // This is every two histories of two writes that rule out some of four options.
+  for a in 1..16 {
+    for b in 1..16 {
+      for c in 1..16 {
+        for d in 1..16 { check_blame_between([u8(a), u8(b)], [u8(c), u8(d)]) }
+      }
+    }
+  }
+}
+
+test "the same holds between long histories" (ours: List<u8>, theirs: List<u8>) {
+  // Each write rules out at most two options. Ours keep the first, theirs keep the second, and the
+  // last few make sure that none is left by both.
+  check_blame_between(
+    ours.map(n => ruling_out_two(n) | 0b01) + [0b1111_1001, 0b1110_0111],
+    theirs.map(n => ruling_out_two(n) | 0b10) + [0b1101_1110, 0b0011_1111],
+  )
+}
+
+fn ruling_out_two(n: u8) -> u8 { ~((u8(1) << (n % 8)) | (u8(1) << (n / 32))) }
+
+fn check_blame_between(our_masks: [u8], their_masks: [u8]) {
+  ours = numbered(our_masks)
+  theirs = numbered(their_masks)
+  (our_bits, their_bits) = (common_bits(ours), common_bits(theirs))
+  if our_bits == 0 or their_bits == 0 or (our_bits & their_bits) != 0 { return }
+
+  (our_value, their_value) = (Options { bits: our_bits }, Options { bits: their_bits })
+  (our_named, their_named) = writes_between(
+    Side { writes: ours, value: our_value },
+    Side { writes: theirs, value: their_value },
+  )
+
+  expect our_named == ours.filter(write => our_named.has(write))
+  expect their_named == theirs.filter(write => their_named.has(write))
+
+  our_direct = ours.filter(write => theirs.any(other => common_bits([write, other]) == 0))
+  their_direct = theirs.filter(write => ours.any(other => common_bits([write, other]) == 0))
+  if not our_direct.is_empty() {
+    expect our_named == our_direct and their_named == their_direct
+    return
+  }
+
+  group = our_named + their_named
+  expect common_bits(group) == 0
+  for at in 0..group.size { expect common_bits(group[..at] + group[at + 1..]) != 0 }
 }
