@@ -5,6 +5,8 @@
 
 pub module
 
+part merge
+
 import ./blame { is_fair_blame, is_join_of, is_lawful }
 import ./joins { Join, joined }
 import ./thresholds { Thresholds, meets, next_stage, stage_for }

@@ -127,6 +127,19 @@ test "repeats, and writes that can't conflict, aren't kept" {
   expect agreed.history[0].size == 1 and highest.history.is_empty()
 }
 
+test "nor are they kept when they come by a merge" {
+  var agreed = LearningMap<Int, Agree<Int>>.new(), highest = LearningMap<Int, Max<Int>>.new()
+  for n in 0..100 {
+    var same = LearningMap<Int, Agree<Int>>.new(), higher = LearningMap<Int, Max<Int>>.new()
+    same.write(0, Agree(1), "worker {n}")
+    higher.write(0, Max(n), "worker {n}")
+    _ = agreed.merge(same)
+    _ = highest.merge(higher)
+  }
+
+  expect agreed.history[0].size == 1 and highest.history.is_empty()
+}
+
 fn write_to_two_types_of_map() {
   var highest = LearningMap<Int, Max<Int>>.new(), agreed = LearningMap<Text, Agree<Int>>.new()
   highest.write(1, Max(1), "ann")

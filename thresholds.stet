@@ -114,6 +114,11 @@ pub fn Thresholds.wake(edit self, key: read K, values: Map<K, V>) {
   if not staying.is_empty() { @parked.get_or_insert(key, []).append(staying) }
 }
 
+// Call this once several keys have all changed, so that no threshold sees just some of the changes.
+pub fn Thresholds.wake_each(edit self, keys: [K], values: Map<K, V>) {
+  for key in keys { @wake(key, values) }
+}
+
 // Tests the blocking goal from where the last test stopped. If that finds nothing missing,
 // `advance` tests the whole goal, so `progress` can't make a threshold fire early.
 fn Watch.is_still_blocked<K, V: Join>(edit self, value: V) -> Bool {
