@@ -8,6 +8,9 @@ part of learnmap
 // `gained` counts the keys that the merge added something to. The refusals are in no fixed order.
 pub data MergeReport<K> { gained: Size, refusals: List<Refusal<K>> }
 
+// What came of an all-or-nothing merge: how many keys gained, or else why it changed nothing.
+pub type MergeOutcome<K> = merged(Size) | refused(List<Refusal<K>>)
+
 // A key that a merge left as it was.
 pub data Refusal<K> { key: K, reason: Reason }
 
@@ -37,6 +40,14 @@ pub fn LearningMap.merge(edit self, giver: LearningMap<K, V>) -> MergeReport<K> 
   MergePlan { gaining, refusals } = @plan_merge(giver)
   @take_in(giver, gaining)
   MergeReport { gained: gaining.size, refusals }
+}
+
+// The same as `merge` if no key is refused. Otherwise it changes nothing and fires nothing.
+pub fn LearningMap.merge_all_or_nothing(edit self, giver: LearningMap<K, V>) -> MergeOutcome<K> {
+  MergePlan { gaining, refusals } = @plan_merge(giver)
+  if not refusals.is_empty() { return :refused(refusals) }
+  @take_in(giver, gaining)
+  :merged(gaining.size)
 }
 
 type MergePlan<K> { gaining: List<K>, refusals: List<Refusal<K>> }

@@ -45,7 +45,7 @@ test "a merge fires the receiver's thresholds once, and leaves both maps at work
   expect b.get("us") fails NotFrozen {}
 
   b.write("us", Max(70), "bob")
-  expect a.merge(b) == gained(1)
+  expect a.merge_all_or_nothing(b) == :merged(1)
   a.freeze_all()
   expect a.entries() == [("asia", Max(5)), ("eu", Max(80)), ("us", Max(70))]
 }
@@ -58,6 +58,8 @@ test "a conflict on one key, and sources that pass through two merges" {
   b.write("port", Agree(443), "bob")
   on_port = conflict("port", ["ann"], ["bob"])
 
+  expect a.merge_all_or_nothing(b) == :refused([on_port])
+  expect a.status(has_retries) == :waiting
   expect a.merge(b) == gained(1, [on_port])
   expect a.take_ticket(has_retries) is not none
 
