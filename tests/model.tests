@@ -1,7 +1,7 @@
 // Compares the map with a model that's written from the spec's words. The model keeps a log of the
 // writes that it accepted, and works everything out again from that at each step.
 
-import learnmap { LearningMap, Level, Threshold }
+import learnmap { LearningMap, Level, Refusal, Sources, Threshold }
 import learnmap/joins { Join }
 
 type Place = left | middle | right
@@ -29,7 +29,13 @@ type Step =
 
 data Entry { place: Place, bits: u8, source: Text }
 data Reader { threshold: Threshold, wishes: List<(Place, Wish)>, has_fired: Bool, is_taken: Bool }
-data Model { log: List<Entry> = [], frozen: List<Place> = [], readers: List<Reader> = [] }
+
+data Model {
+  name: Text,
+  log: List<Entry> = [],
+  frozen: List<Place> = [],
+  readers: List<Reader> = [],
+}
 
 type Subject = LearningMap<Place, Options>
 
@@ -42,16 +48,20 @@ fn Model.value(self, place: Place) -> u8? {
   value
 }
 
-// The writes that added something to the place, and leave none of these options.
-fn Model.direct_conflicts(self, place: Place, bits: u8) -> List<Entry> {
+// The writes that added something to the place.
+fn Model.kept(self, place: Place) -> List<Entry> {
   var found = List<Entry>(), so_far: u8 = 0xff
   for entry in @log {
     if entry.place != place or (so_far & entry.bits) == so_far { continue }
     so_far &= entry.bits
-    if (entry.bits & bits) == 0 { found.push(entry) }
+    found.push(entry)
   }
 
   found
+}
+
+fn Model.direct_conflicts(self, place: Place, bits: u8) -> List<Entry> {
+  @kept(place).filter(entry => (entry.bits & bits) == 0)
 }
 
 fn Model.grants(self, place: Place, wish: Wish) -> Bool {
@@ -87,7 +97,7 @@ fn level(wish: Wish) -> Level<Options> {
 }
 
 fn write(edit map: Subject, edit model: Model, place: Place, bits: u8) {
-  source = "write {model.log.size}"
+  source = "{model.name}'s write {model.log.size}"
   before = model.value(place)
   after = (before else 0xff) & bits
   match map.try_write(place, Options { bits }, source) {
@@ -180,7 +190,7 @@ fn expected_status(reader: Reader, is_hopeless: Bool) -> learnmap.Status {
 }
 
 fn run(steps: [Step]) {
-  var map = Subject.new(), model = Model {}
+  var map = Subject.new(), model = Model { name: "ann" }
   for step in steps {
     take_step(edit map, edit model, step)
     compare(map, model)
@@ -208,4 +218,134 @@ test "a test that has stopped passing holds its threshold back" {
     :write(:left, 1),
     :write(:right, 1),
   ])
+}
+
+// The rest is about several maps, which merge into each other.
+
+type Worker = ann | bob | cy
+type Form = ordinary | all_or_nothing
+
+type TeamStep = alone(Worker, Step) | rule_out(Worker, Place, u8) | merge(Worker, Worker, Form)
+
+fn common_bits(entries: [Entry]) -> u8 {
+  var bits: u8 = 0xff
+  for entry in entries { bits &= entry.bits }
+  bits
+}
+
+fn check_sources(sources: Sources, ours: [Entry], theirs: [Entry]) {
+  our_named = ours.filter(entry => sources.receiver.has(entry.source))
+  their_named = theirs.filter(entry => sources.giver.has(entry.source))
+  expect sources.receiver == our_named.map(entry => entry.source)
+  expect sources.giver == their_named.map(entry => entry.source)
+
+  our_direct = ours.filter(entry => theirs.any(other => (entry.bits & other.bits) == 0))
+  their_direct = theirs.filter(entry => ours.any(other => (entry.bits & other.bits) == 0))
+  if not our_direct.is_empty() {
+    expect our_named == our_direct and their_named == their_direct
+    return
+  }
+
+  group = our_named + their_named
+  expect common_bits(group) == 0
+  for at in 0..group.size { expect common_bits(group[..at] + group[at + 1..]) != 0 }
+}
+
+fn merge(edit map: Subject, edit model: Model, giver: Subject, given: Model, form: Form) {
+  var gaining = List<Place>(), conflicting = List<Place>(), late = List<Place>()
+  for place in Place.all {
+    before = model.value(place)
+    after = (before else 0xff) & (given.value(place) else continue)
+    if after == 0 {
+      conflicting.push(place)
+    } else if before != after {
+      if model.frozen.has(place) { late.push(place) } else { gaining.push(place) }
+    }
+  }
+
+  refused = conflicting + late
+  if form is :all_or_nothing and not refused.is_empty() { gaining.clear() }
+
+  (gained, refusals) = merge_by(edit map, giver, form)
+  expect gained == gaining.size
+  expect refusals.size == refused.size
+  for place in refused {
+    refusal = refusals.first_where(each => each.key == place) else panic("{place} wasn't refused")
+    match refusal.reason {
+      :conflict(sources) => check_sources(sources, model.kept(place), given.kept(place))
+      :too_late => expect late.has(place)
+    }
+  }
+
+  for place in gaining { model.log.extend(given.kept(place)) }
+  model.fire()
+}
+
+fn merge_by(edit map: Subject, giver: Subject, form: Form) -> (Size, List<Refusal<Place>>) {
+  if form is :ordinary {
+    report = map.merge(giver)
+    return (report.gained, report.refusals)
+  }
+
+  match map.merge_all_or_nothing(giver) {
+    :merged(gained) => (gained, [])
+    :refused(refusals) => {
+      expect not refusals.is_empty()
+      (0, refusals)
+    }
+  }
+}
+
+// No write allows a fifth option, so a write of just that one is told of all that are kept.
+fn compare_kept(map: Subject, model: Model) {
+  var probed = copy map
+  for place in Place.all {
+    :conflict(named) = probed.try_write(place, Options { bits: 16 }, "probe") else {
+      expect model.kept(place).is_empty()
+      continue
+    }
+
+    expect named.map(each => Entry { place, bits: each.value.bits, source: each.source })
+      == model.kept(place)
+  }
+}
+
+fn run_team(steps: [TeamStep]) {
+  var maps = Worker.all.map(worker => Subject.new(Int(worker)))
+  var models = Worker.all.map(worker => Model { name: worker.name })
+  for step in steps {
+    match step {
+      :alone(worker, own) => take_step(edit maps[Int(worker)], edit models[Int(worker)], own)
+      :rule_out(worker, place, n) => {
+        write(edit maps[Int(worker)], edit models[Int(worker)], place, 15 & ~(u8(1) << (n % 5)))
+      }
+      :merge(receiver, giver, form) => {
+        (to, from) = (Int(receiver), Int(giver))
+        merge(edit maps[to], edit models[to], maps[from], models[from], form)
+      }
+    }
+
+    for at, map in maps {
+      compare(map, models[at])
+      compare_kept(map, models[at])
+    }
+  }
+}
+
+test "maps that merge into each other agree with their models" (steps: List<TeamStep>) {
+  run_team(steps)
+}
+
+// In the test above, few keys get a long history, and few thresholds are fired by a merge.
+test "they agree when readers come first, and several writes come before each merge" (
+  readers: List<(Worker, [(Place, Wish); 2])>,
+  rounds: [([(Place, u8); 3], Worker, Worker, Form); 8],
+) {
+  var steps = readers.map(((worker, wishes)) => TeamStep.alone(worker, :register(wishes.list())))
+  for (writes, receiver, giver, form) in rounds {
+    for (place, n) in writes { steps.push(:rule_out(giver, place, n)) }
+    steps.push(:merge(receiver, giver, form))
+  }
+
+  run_team(steps)
 }

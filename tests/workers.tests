@@ -1,12 +1,12 @@
 // Workers and readers that share one map, and run at the same time.
 
-import learnmap { Conflict, LearningMap, TooLate }
+import learnmap { Conflict, LearningMap, Refusal, Sources, TooLate }
 import sim
 import tasks
 import learnmap/joins { Agree, Union }
 
-shared port Votes = LearningMap<Int, Union<Int>> { write, when_all, take_ticket, freeze }
-shared port Facts = LearningMap<Text, Agree<Int>> { write, freeze }
+shared port Votes = LearningMap<Int, Union<Int>> { write, merge, when_all, take_ticket, freeze }
+shared port Facts = LearningMap<Text, Agree<Int>> { write, merge_all_or_nothing, freeze }
 
 test "each reader gets one ticket, however the workers interleave" {
   with Votes = LearningMap<Int, Union<Int>>.new() {
@@ -71,5 +71,46 @@ test "a freeze that races with workers reads just the writes that were accepted"
 
     for worker, was_accepted in accepted { expect was_accepted == (seen?.has(worker) else false) }
     expect Votes.freeze(1) == seen
+  }
+}
+
+test "workers merge their own maps into a shared one as they go, and its reader gets one ticket" {
+  with Votes = LearningMap<Int, Union<Int>>.new() {
+    everyone = Union([0, 1, 2])
+    complete = Votes.when_all([(1, :at_least(everyone)), (2, :at_least(everyone))])
+    tickets = simulate(() => tasks.map([0, 1, 2, 1], worker => {
+      var own = LearningMap<Int, Union<Int>>.new(), count = 0
+      for key in [1, 2] {
+        own.write(key, Union([worker]), "worker {worker}")
+        _ = tasks.yield_now()
+        expect Votes.merge(own).refusals.is_empty()
+        if Votes.take_ticket(complete) is not none { count += 1 }
+      }
+
+      count
+    }))
+
+    expect tickets.sum() == 1
+    expect Votes.freeze(1) == everyone and Votes.freeze(2) == everyone
+  }
+}
+
+test "of all-or-nothing merges that disagree, one gets in and the others leave no trace" {
+  with Facts = LearningMap<Text, Agree<Int>>.new() {
+    outcomes = simulate(() => tasks.map([0, 1, 2], worker => {
+      var own = LearningMap<Text, Agree<Int>>.new()
+      own.write("note {worker}", Agree(1), "{worker}")
+      own.write("port", Agree(worker), "{worker}")
+      _ = tasks.yield_now()
+      Facts.merge_all_or_nothing(own)
+    }))
+
+    winner = (try Facts.freeze("port")).value
+    for worker, outcome in outcomes {
+      sources = Sources { receiver: ["{winner}"], giver: ["{worker}"] }
+      refusal = Refusal<Text> { key: "port", reason: :conflict(sources) }
+      expect outcome == if worker == winner { :merged(2) } else { :refused([refusal]) }
+      expect (Facts.freeze("note {worker}") is not none) == (worker == winner)
+    }
   }
 }
