@@ -87,6 +87,62 @@ fn conflict_with_a_long_history() {
   panic("the write was accepted")
 }
 
+fn small_merges_into_a_large_map() {
+  var map = LearningMap<Int, Max<Int>>.new()
+  for key in 0..count { map.write(key, Max(key), "worker") }
+
+  // This takes a few hundredths of a second, and minutes if each merge goes through the receiver.
+  start = Clock.monotonic()
+  for n in 0..10_000 {
+    var giver = LearningMap<Int, Max<Int>>.new()
+    for at in 0..10 { giver.write(count + 10 * n + at, Max(n), "worker") }
+    if n % 2 == 0 {
+      check(map.merge(giver).gained == 10)
+    } else {
+      check(map.merge_all_or_nothing(giver) is :merged(10))
+    }
+
+    if Clock.monotonic() - start > 5s { panic("too slow") }
+  }
+
+  Console.print("  just the merges: {(Clock.monotonic() - start).ms()} ms")
+}
+
+// A merge mustn't copy the value or the history of a key that it adds to.
+fn small_merges_into_a_large_value() {
+  var map = LearningMap<Int, Signs>.new()
+  deadline = Clock.monotonic() + 60s
+  for n in 0..count {
+    if Clock.monotonic() > deadline { panic("too slow") }
+    check(map.merge_all_or_nothing(written_singly([n])) is :merged(1))
+  }
+}
+
+fn written_singly(numbers: [Int]) -> LearningMap<Int, Signs> {
+  var map = LearningMap<Int, Signs>.new()
+  for n in numbers { map.write(0, Signs { seen: Set.of([n]) }, "{n}") }
+  map
+}
+
+fn one_large_merge<V: Join>(value: V) {
+  var giver = LearningMap<Int, V>.new(), receiver = LearningMap<Int, V>.new()
+  timed("  the giver's writes", () => for key in 0..count { giver.write(key, value, "worker") })
+  timed("  its merge", () => check(receiver.merge(giver).gained == count))
+  timed("  a repeat", () => check(receiver.merge(giver).gained == 0))
+}
+
+// Each side has `size` writes, and `pairs` of them contradict one on the other side. This is
+// quadratic in the pairs, but not in the rest.
+fn conflict_between_long_histories(size: Size, pairs: Size) {
+  var receiver = written_singly(List.filled_by(size, n => n))
+  giver = written_singly(List.filled_by(size, n => if n < pairs { ~n } else { size + n }))
+  start = Clock.monotonic()
+  report = receiver.merge(giver)
+  Console.print("  just the merge: {(Clock.monotonic() - start).ms()} ms")
+  :conflict(sources) = report.refusals[0].reason else panic("wrong answer")
+  check(sources.receiver.size == pairs and sources.giver.size == pairs)
+}
+
 fn timed<E>(name: Str, work: fn() fails E) fails E {
   start = Clock.monotonic()
   work()
@@ -100,4 +156,10 @@ fn main() {
   timed("one threshold on many keys", one_threshold_on_many_keys)
   timed("many thresholds on one key", many_thresholds_on_one_key)
   timed("a conflict with a long history", conflict_with_a_long_history)
+  timed("small merges into a large map", small_merges_into_a_large_map)
+  timed("small merges into a large value", small_merges_into_a_large_value)
+  timed("one large merge", () => one_large_merge(Max(1)))
+  timed("one large merge of kept writes", () => one_large_merge(Agree(1)))
+  timed("a conflict between long histories", () => conflict_between_long_histories(count, 2))
+  timed("a conflict of many pairs", () => conflict_between_long_histories(10_000, 10_000))
 }
