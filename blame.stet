@@ -20,6 +20,12 @@ pub data Side<V> { writes: [Write<V>], value: read V }
 // Given two sides whose values conflict, returns the writes of each that contradict a single write
 // of the other, oldest first. If there are none, it returns a group that contradict together.
 pub fn writes_between<V: Join>(ours: Side<V>, theirs: Side<V>) -> (List<Write<V>>, List<Write<V>>) {
+  claim if is_mergeable<V>()
+      and is_join_of(ours.value, ours.writes)
+      and is_join_of(theirs.value, theirs.writes) {
+    is_fair_blame_between(result.0, result.1, ours.writes, theirs.writes)
+  }
+
   // A write can only contradict one of the other side's if it contradicts their join. Testing that
   // first saves trying every pair from two long histories.
   our_suspects = ours.writes.filter(write => theirs.value.conflicts_with(write.value))
@@ -33,14 +39,33 @@ pub fn writes_between<V: Join>(ours: Side<V>, theirs: Side<V>) -> (List<Write<V>
 }
 
 fn opposed_by<V: Join>(writes: [Write<V>], others: [Write<V>]) -> List<Write<V>> {
+  claim every write in result {
+    is_among(write, writes) and any other in others { write.value.conflicts_with(other.value) }
+  }
+
+  claim every write in writes {
+    if any other in others { write.value.conflicts_with(other.value) } { is_among(write, result) }
+  }
+
   writes.filter(write => others.any(other => write.value.conflicts_with(other.value)))
 }
 
 fn join_of<V: Join>(writes: [Write<V>]) -> V {
   require writes.size > 0
 
+  claim every bound: V {
+    if is_mergeable<V>() and covers_writes(bound, writes) { bound.covers(result) }
+  }
+
   var so_far = writes[0].value
-  for at in 1..writes.size { so_far.join(writes[at].value) }
+  for at in 1..writes.size {
+    invariant every bound: V {
+      if is_mergeable<V>() and covers_writes(bound, writes) { bound.covers(so_far) }
+    }
+
+    so_far.join(writes[at].value)
+  }
+
   so_far
 }
 
@@ -94,12 +119,47 @@ pub spec fn is_fair_blame<V: Join>(named: [Write<V>], history: [Write<V>], refus
     }
 }
 
+// Each side has named writes, which it really keeps, and no value could include them all. They
+// leave out no two writes that contradict each other.
+pub spec fn is_fair_blame_between<V: Join>(
+  our_named: [Write<V>],
+  their_named: [Write<V>],
+  ours: [Write<V>],
+  theirs: [Write<V>],
+) -> Bool {
+  our_named.size > 0
+    and their_named.size > 0
+    and (every write in our_named { is_among(write, ours) })
+    and (every write in their_named { is_among(write, theirs) })
+    and not are_compatible(our_named, their_named)
+    and every write in ours {
+      every other in theirs {
+        if write.value.conflicts_with(other.value) {
+          is_among(write, our_named) and is_among(other, their_named)
+        }
+      }
+    }
+}
+
 // What naming a conflict's writes needs of a join. The claims suppose this, so that they're true of
 // any user's join, and proved.stet shows that it holds for those there that can conflict.
 pub spec fn is_lawful<V: Join>() -> Bool {
   every first: V {
     first.covers(first) and every second: V {
       every third: V { are_lawful(first, second, third) }
+    }
+  }
+}
+
+// What a merge needs of a join as well, since it decides by a key's whole value and then takes its
+// writes singly: values conflict in either order but never with themselves, and covering is
+// transitive.
+pub spec fn is_mergeable<V: Join>() -> Bool {
+  is_lawful<V>() and every first: V {
+    not first.conflicts_with(first) and every second: V {
+      first.conflicts_with(second) == second.conflicts_with(first) and every third: V {
+        if first.covers(second) and second.covers(third) { first.covers(third) }
+      }
     }
   }
 }
@@ -125,6 +185,27 @@ spec fn contradict<V: Join>(writes: [Write<V>], refused: V) -> Bool {
 pub spec fn is_join_of<V: Join>(value: V, writes: [Write<V>]) -> Bool {
   writes.size > 0 and covers_writes(value, writes) and every bound: V {
     if covers_writes(bound, writes) { bound.covers(value) }
+  }
+}
+
+// The history is the one from before, and then only writes that arrived.
+pub spec fn is_extended_from<V: Join>(
+  history: [Write<V>],
+  before: [Write<V>],
+  arrived: [Write<V>],
+) -> Bool {
+  before.size <= history.size
+    and (every at, write in before { identical(history[at], write) })
+    and every at in before.size..history.size { is_among(history[at], arrived) }
+}
+
+pub spec fn are_compatible<V: Join>(ours: [Write<V>], theirs: [Write<V>]) -> Bool {
+  any bound: V { covers_writes(bound, ours) and covers_writes(bound, theirs) }
+}
+
+pub proof fn cover_shows_compatible<V: Join>(bound: V, ours: [Write<V>], theirs: [Write<V>]) {
+  claim if covers_writes(bound, ours) and covers_writes(bound, theirs) {
+    are_compatible(ours, theirs)
   }
 }
 

@@ -7,7 +7,10 @@ pub module
 
 part merge
 
-import ./blame { is_fair_blame, is_join_of, is_lawful }
+import ./blame {
+  are_compatible, is_extended_from, is_fair_blame, is_fair_blame_between, is_join_of, is_lawful,
+  is_mergeable,
+}
 import ./joins { Join, joined }
 import ./thresholds { Thresholds, meets, next_stage, stage_for }
 
@@ -28,20 +31,28 @@ pub type LearningMap<K: Key + Owned + Copy, V: Join> {
   // No threshold is left waiting when all of its goals are met.
   claim @readers.is_sound(@values)
 
-  // A key's kept writes account for all of its value, so a conflict has writes to name.
-  claim every pub method {
+  // A key's kept writes account for all of its value, so a conflict has writes to name. A merge
+  // claims this itself, since it needs the same of the giver.
+  claim every pub method except [merge, merge_all_or_nothing] {
     if (old self).can_explain_values() { @can_explain_values() }
   }
 
-  // Only a write changes a value, or the writes that are kept.
-  claim every pub method except [write, try_write] {
+  // Only a write or a merge changes a value, or the writes that are kept.
+  claim every pub method except [write, try_write, merge, merge_all_or_nothing] {
     identical(@values, old @values) and identical(@history, old @history)
   }
 
   // Freezing fires nothing.
-  claim every pub method except [write, try_write, when, when_all, take_ticket, take_tickets] {
-    identical(@readers, old @readers)
-  }
+  claim every pub method except [
+    write,
+    try_write,
+    merge,
+    merge_all_or_nothing,
+    when,
+    when_all,
+    take_ticket,
+    take_tickets,
+  ] { identical(@readers, old @readers) }
 
 pub type Write<V> = blame.Write<V>
 pub type Level<V> = thresholds.Level<V>

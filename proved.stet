@@ -1,6 +1,6 @@
 // This file is only here for its proofs, and the package's users can't import it.
 
-import ./blame { is_lawful }
+import ./blame { is_lawful, is_mergeable }
 import ./joins { Agree, Join, Max, Min, Union, joined }
 import ./learnmap { LearningMap, Level, Threshold }
 
@@ -37,6 +37,8 @@ fn use_with<V: Join>(value: V) {
   threshold = map.when(0, :at_least(value))
   _ = map.when(0, :passes(is_exactly(_, value)))
   map.write(0, value, "proof")
+  _ = map.merge(map)
+  _ = map.merge_all_or_nothing(map)
   _ = map.status(threshold)
   _ = map.take_ticket(threshold)
   _ = map.take_tickets()
@@ -96,6 +98,7 @@ pub proof fn defaults_follow_the_join(a: Int, b: Int) {
 // The map's claims about conflicts suppose this.
 proof fn conflicts_are_lawful<V: Join>() {
   claim V.never_conflicts or is_lawful<V>()
+  claim V.never_conflicts or is_mergeable<V>()
   claim if V.never_conflicts {
     every first: V {
       every second: V { not first.conflicts_with(second) }

@@ -73,7 +73,20 @@ pub fn Thresholds.has_issued(self, threshold: Threshold) -> Bool {
 // Call this after each change to a key's value. Each threshold that's parked there stays, moves to
 // another of its goals, or fires.
 pub fn Thresholds.wake(edit self, key: read K, values: Map<K, V>) {
-  spec was_sound = (old self).is_sound_apart_from(key, values)
+  spec was_parked = (old self).is_all_parked()
+  spec was_sound = (old self).is_sound_apart_from([key], values)
+
+  // These two hold even if other keys have changed too, and have yet to be woken.
+  claim if was_parked {
+    @is_all_parked() and @has_only_fired_what_is_met(old self, values)
+  }
+
+  claim if was_parked {
+    every number, watch in @waiting {
+      not meets(values, watch.blocking())
+        or (watch.blocking().0 != key and (old self).is_blocked_by(number, watch.blocking()))
+    }
+  }
 
   claim if was_sound { @is_sound(values) }
   claim if was_sound {
@@ -86,23 +99,22 @@ pub fn Thresholds.wake(edit self, key: read K, values: Map<K, V>) {
   value = values[key]
   var staying = List<Size>()
   for at, number in woken {
-    invariant if was_sound { @is_tidy() }
+    invariant if was_parked { @is_tidy() }
 
-    // Each threshold has yet to be looked at, or else has an unmet goal and will be parked on it.
-    invariant if was_sound {
+    // Each threshold has yet to be looked at, or has an unmet goal and will be parked on it, or is
+    // still parked on another key.
+    invariant if was_parked {
       every each, held in @waiting {
         (held.blocking().0 == key and woken[at..].has(each))
           or (not meets(values, held.blocking())
             and (@is_parked(each) or (staying.has(each) and held.blocking().0 == key)))
+          or (held.blocking().0 != key
+            and @is_parked(each)
+            and (old self).is_blocked_by(each, held.blocking()))
       }
     }
 
-    invariant if was_sound {
-      every each: Threshold {
-        identical(@stage(each), (old self).stage(each))
-          or identical(@stage(each), next_stage((old self).stage(each), values))
-      }
-    }
+    invariant if was_parked { @has_only_fired_what_is_met(old self, values) }
 
     if @waiting[number].is_still_blocked(value) {
       staying.push(number)
@@ -116,7 +128,21 @@ pub fn Thresholds.wake(edit self, key: read K, values: Map<K, V>) {
 
 // Call this once several keys have all changed, so that no threshold sees just some of the changes.
 pub fn Thresholds.wake_each(edit self, keys: [K], values: Map<K, V>) {
-  for key in keys { @wake(key, values) }
+  spec was_sound = (old self).is_sound_apart_from(keys, values)
+
+  claim if was_sound { @is_sound(values) }
+  claim if was_sound {
+    every threshold: Threshold {
+      identical(@stage(threshold), next_stage((old self).stage(threshold), values))
+    }
+  }
+
+  for at, key in keys {
+    invariant if was_sound { @is_sound_apart_from(keys[at..], values) }
+    invariant if was_sound { @has_only_fired_what_is_met(old self, values) }
+
+    @wake(key, values)
+  }
 }
 
 // Tests the blocking goal from where the last test stopped. If that finds nothing missing,
@@ -280,10 +306,25 @@ pub spec fn Thresholds.is_sound(self, values: Map<K, V>) -> Bool {
   }
 }
 
-// The same, just after a change to `key`, which may have met the goals that are parked there.
-spec fn Thresholds.is_sound_apart_from(self, key: K, values: Map<K, V>) -> Bool {
+// The same, just after changes to `keys`, which may have met the goals that are parked there.
+pub spec fn Thresholds.is_sound_apart_from(self, keys: [K], values: Map<K, V>) -> Bool {
   @is_tidy() and every number, watch in @waiting {
-    @is_parked(number) and (watch.blocking().0 == key or not meets(values, watch.blocking()))
+    @is_parked(number) and (keys.has(watch.blocking().0) or not meets(values, watch.blocking()))
+  }
+}
+
+spec fn Thresholds.is_all_parked(self) -> Bool {
+  @is_tidy() and every number, _ in @waiting { @is_parked(number) }
+}
+
+spec fn Thresholds.has_only_fired_what_is_met(
+  self,
+  before: Thresholds<K, V>,
+  values: Map<K, V>,
+) -> Bool {
+  every each: Threshold {
+    identical(@stage(each), before.stage(each))
+      or identical(@stage(each), next_stage(before.stage(each), values))
   }
 }
 
@@ -298,6 +339,10 @@ spec fn Thresholds.is_parked(self, number: Size) -> Bool {
   @waiting.get(number) is some(watch)
     and @parked.get(watch.blocking().0) is some(list)
     and list.has(number)
+}
+
+spec fn Thresholds.is_blocked_by(self, number: Size, goal: (K, Level<V>)) -> Bool {
+  @waiting.get(number) is some(watch) and identical(watch.blocking(), goal)
 }
 
 spec fn Watch.blocking(self) -> (K, Level<V>) { @goals[@blocker] }
