@@ -26,7 +26,7 @@ None.
 - The caller chooses a map's id, and may leave it out.
 - A `Threshold` only means something to the map that returned it, or to a later copy of that map. Any other map panics on it, unless that map has the same id and has registered as many thresholds.
 - Three shapes may take quadratic time: many thresholds on one key, calling `status` after each write for a threshold on many keys, and a conflict that takes many writes together.
-- If a user's join breaks the laws, a conflict may panic when it looks for the writes to name. If its `find_missing` reports a part that isn't missing, a threshold may fire late or never.
+- If a user's join breaks the laws, a merge may panic, and so may a conflict when it looks for the writes to name. If its `find_missing` reports a part that isn't missing, a threshold may fire late or never.
 
 ### Merging
 - A merge decides each of the giver's keys as a whole, as one write of its value would be. Nothing of a refused key gets in.

@@ -41,6 +41,7 @@ pub fn LearningMap.merge(edit self, giver: LearningMap<K, V>) -> MergeReport<K> 
   claim (old self).are_refusals(result.refusals, giver)
   claim @has_merged(giver, old self)
   claim if (old self).can_merge(giver) { @can_explain_values() }
+  claim every key: K { has_grown(@held(key), (old self).held(key)) }
   claim @has_fired_what_is_met(old self)
 
   MergePlan { gaining, refusals } = @plan_merge(giver)
@@ -61,6 +62,7 @@ pub fn LearningMap.merge_all_or_nothing(edit self, giver: LearningMap<K, V>) -> 
   }
 
   claim if (old self).can_merge(giver) { @can_explain_values() }
+  claim every key: K { has_grown(@held(key), (old self).held(key)) }
   claim @has_fired_what_is_met(old self)
 
   MergePlan { gaining, refusals } = @plan_merge(giver)
@@ -131,9 +133,11 @@ fn LearningMap.take_in(edit self, giver: LearningMap<K, V>, keys: [K]) {
     every key in keys { @slot(key).is_merge_of(before.slot(key), giver.slot(key)) }
   }
 
+  claim every key: K { has_grown(@held(key), before.held(key)) }
   claim @has_fired_what_is_met(before)
 
   for at, key in keys {
+    invariant every each: K { has_grown(@values.get(each), before.held(each)) }
     invariant every each: K {
       keys[..at].has(each) or identical(slot_in(@values, @history, each), before.slot(each))
     }
@@ -171,6 +175,7 @@ fn join_writes<K: Key + Owned + Copy, V: Join>(
   }
 
   claim is_extended_from(kept, old kept, arriving)
+  claim has_grown(values.get(key), (old values).get(key))
   claim if can_join {
     is_explained(values.get(key), kept) and includes(values.get(key), arriving)
   }
@@ -181,11 +186,17 @@ fn join_writes<K: Key + Owned + Copy, V: Join>(
     }
 
     invariant is_extended_from(kept, old kept, arriving)
+    invariant has_grown(values.get(key), (old values).get(key))
     invariant if can_join {
       is_explained(values.get(key), kept) and includes(values.get(key), arriving[..at])
     }
 
-    if values.get(key) is some(held) and held.covers(write.value) { continue }
+    if values.get(key) is some(held) {
+      // A join is promised that it's never given values that conflict, even if it breaks the laws.
+      if held.conflicts_with(write.value) { panic("this join depends on the order") }
+      if held.covers(write.value) { continue }
+    }
+
     kept.push(write)
     join_into(edit values, key, write.value)
   }
@@ -322,6 +333,12 @@ spec fn is_written_over<V: Join>(held: V?, before: V?, value: V) -> Bool {
   opaque  // A proof that looks inside has to show again that the join returns.
   known = before else return identical(held, value)
   joined(known, value) is some(both) and identical(held, both)
+}
+
+// Nothing is forgotten. For a join that can't conflict, `is_merge_of` says more.
+pub spec fn has_grown<V: Join>(held: V?, before: V?) -> Bool {
+  known = before else return true
+  V.never_conflicts or not is_mergeable<V>() or (held is some(value) and value.covers(known))
 }
 
 spec fn is_explained<V: Join>(held: V?, kept: [Write<V>]) -> Bool {

@@ -47,6 +47,7 @@ fn use_with<V: Join>(value: V) {
   map.freeze_all()
   _ = map.entries()
   _ = orders_agree([(0, value, :write)], [(0, value, :try_write)], 0)
+  _ = routes_agree(:write(:new(1), (0, value, :write)), 0)
   _ = count_tickets(edit map, [(0, :at_least(value))], [:write(0, value)])
   _ = gives_up_too_soon(edit map, threshold, [:write(0, value)])
   _ = is_mistaken_for_own<V>(1, 2, [(0, :at_least(value))], [:write(0, value)], [:freeze_all])
@@ -160,6 +161,164 @@ fn replay<V: Join>(writes: [Sent<V>]) -> LearningMap<Int, V>? {
   map
 }
 
+// How a map came to be. The same map, or an earlier state of it, may appear in any number of
+// places.
+type Route<V> = new(Int) | write(Route<V>, Sent<V>) | merge(Route<V>, Route<V>, Form)
+
+type Form = ordinary | all_or_nothing
+
+// However writes are spread over maps and then merged into one, they meet a conflict exactly when
+// they would if they were made directly, and otherwise leave every key with the same value. By
+// `orders_agree`, the direct writes could be in any other order too.
+fn routes_agree<V: Join>(route: Route<V>, key: Int) -> Bool {
+  claim result
+
+  (outcome, writes) = follow(route)
+  match (outcome, replay(writes)) {
+    (some(one), some(other)) => frozen_value(one, key) == frozen_value(other, key)
+    (none, none) => true
+    else => false
+  }
+}
+
+// Returns the map, or none if anything was refused on the way, and all of the route's writes.
+fn follow<V: Join>(route: Route<V>) -> (LearningMap<Int, V>?, List<Sent<V>>) {
+  claim is_outcome_of(result.0, result.1)
+
+  match route {
+    :new(id) => (LearningMap<Int, V>.new(id), [])
+    :write(earlier, sent) => {
+      (start, writes) = follow(earlier)
+      (after_write(start, writes, sent), writes + [sent])
+    }
+    :merge(to, from, form) => {
+      (receiver, ours) = follow(to)
+      (giver, theirs) = follow(from)
+      merged = after_merge(receiver, giver, form)
+      proof pooling_sums_up(merged, receiver, giver, ours, theirs)
+      (merged, ours + theirs)
+    }
+  }
+}
+
+spec fn is_outcome_of<V: Join>(outcome: LearningMap<Int, V>?, writes: [Sent<V>]) -> Bool {
+  opaque
+  map = outcome else return any write in writes { is_contradictory(write.0, writes) }
+  sums_up(map, writes) and is_open(map)
+}
+
+spec fn is_open<V: Join>(map: LearningMap<Int, V>) -> Bool {
+  opaque
+  map.can_explain_values() and every key: Int { not map.is_frozen(key) }
+}
+
+fn after_write<V: Join>(
+  start: LearningMap<Int, V>?,
+  _writes: [Sent<V>],
+  sent: Sent<V>,
+) -> LearningMap<Int, V>? {
+  claim if is_outcome_of(start, _writes) { is_outcome_of(result, _writes + [sent]) }
+
+  var map = try start
+  (key, value, method) = sent
+  proof if map.held(key) is some(held) { join_is_least_cover(held, value) }
+  match method {
+    :write => _ = map.write(key, value, "proof") catch _ { return none }
+    :try_write => if map.try_write(key, value, "proof") is :conflict(_) | :too_late { return none }
+  }
+
+  map
+}
+
+fn after_merge<V: Join>(
+  receiver: LearningMap<Int, V>?,
+  giver: LearningMap<Int, V>?,
+  form: Form,
+) -> LearningMap<Int, V>? {
+  claim is_pool_of(result, receiver, giver)
+
+  start = try receiver
+  given = try giver
+  var map = start
+  proof conflicts_are_lawful<V>()
+  match form {
+    :ordinary => if not map.merge(given).refusals.is_empty() { return none }
+    :all_or_nothing => if map.merge_all_or_nothing(given) is :refused(_) { return none }
+  }
+
+  prove every key: Int {
+    if is_open(start) and is_open(given) { pools_key(map, start, given, key) }
+  } by {
+    merging_pools_key(map, start, given, key)
+  }
+
+  map
+}
+
+// Each key has the least value that covers both maps' values, or else some key has no such value.
+spec fn is_pool_of<V: Join>(
+  outcome: LearningMap<Int, V>?,
+  receiver: LearningMap<Int, V>?,
+  giver: LearningMap<Int, V>?,
+) -> Bool {
+  opaque
+  ours = receiver else return outcome is none
+  theirs = giver else return outcome is none
+  if not is_open(ours) or not is_open(theirs) { return true }
+  map = outcome else return any key: Int { ours.conflicts_on(key, theirs) }
+  is_open(map) and every key: Int { pools_key(map, ours, theirs, key) }
+}
+
+spec fn pools_key<V: Join>(
+  map: LearningMap<Int, V>,
+  ours: LearningMap<Int, V>,
+  theirs: LearningMap<Int, V>,
+  key: Int,
+) -> Bool {
+  held = map.held(key) else return ours.held(key) is none and theirs.held(key) is none
+  (ours.held(key) is not none or theirs.held(key) is not none)
+    and covers_key(held, ours, key)
+    and covers_key(held, theirs, key)
+    and every bound: V {
+      if covers_key(bound, ours, key) and covers_key(bound, theirs, key) { bound.covers(held) }
+    }
+}
+
+spec fn covers_key<V: Join>(bound: V, map: LearningMap<Int, V>, key: Int) -> Bool {
+  if map.held(key) is some(held) { bound.covers(held) } else { true }
+}
+
+proof fn merging_pools_key<V: Join>(
+  map: LearningMap<Int, V>,
+  ours: LearningMap<Int, V>,
+  theirs: LearningMap<Int, V>,
+  key: Int,
+) {
+  claim if ours.can_merge(theirs)
+      and map.has_merged(theirs, ours)
+      and not ours.refuses(key, theirs) {
+    pools_key(map, ours, theirs, key)
+  }
+
+  if ours.held(key) is some(known) and theirs.held(key) is some(given) {
+    join_is_least_cover(known, given)
+  }
+}
+
+proof fn pooling_sums_up<V: Join>(
+  outcome: LearningMap<Int, V>?,
+  receiver: LearningMap<Int, V>?,
+  giver: LearningMap<Int, V>?,
+  ours: [Sent<V>],
+  theirs: [Sent<V>],
+) {
+  claim if is_pool_of(outcome, receiver, giver)
+      and is_outcome_of(receiver, ours)
+      and is_outcome_of(giver, theirs) {
+    is_outcome_of(outcome, ours + theirs)
+  }
+}
+
 // A join says all that its two values do, and no more. Values conflict only if nothing covers both.
 proof fn join_is_least_cover<V: Join>(first: V, second: V) {
   claim if joined(first, second) is some(both) {
@@ -201,9 +360,11 @@ spec fn covers_all<V: Join>(bound: V, key: Int, writes: [Sent<V>]) -> Bool {
 }
 
 // Each of the calls that can change a map.
-type Call<V> =
+type Call<V: Join> =
   | write(Int, V)
   | try_write(Int, V)
+  | merge(LearningMap<Int, V>)
+  | merge_all_or_nothing(LearningMap<Int, V>)
   | when(Int, Level<V>)
   | when_all(List<(Int, Level<V>)>)
   | take_ticket(Threshold)
@@ -294,6 +455,8 @@ fn hands_over<V: Join>(edit map: LearningMap<Int, V>, call: Call<V>, mine: Thres
   match call {
     :write(key, value) => _ = map.write(key, value, "proof") catch _ {}
     :try_write(key, value) => _ = map.try_write(key, value, "proof")
+    :merge(giver) => _ = map.merge(giver)
+    :merge_all_or_nothing(giver) => _ = map.merge_all_or_nothing(giver)
     :when(key, level) => _ = map.when(key, level)
     :when_all(goals) => _ = map.when_all(goals)
     :take_ticket(threshold) => {

@@ -1,6 +1,8 @@
 // Merging one map into another, by example.
 
 import learnmap { Conflict, LearningMap, MergeReport, NotFrozen, Refusal, Sources }
+import sim
+import tasks
 import learnmap/joins { Agree, Join, Max, Union }
 
 // The options that are still possible, one to a bit.
@@ -171,4 +173,24 @@ test "keys needn't be sortable or printable" {
   report = a.merge(b)
   expect report.gained == 1
   expect report.refusals is [Refusal { key: Seat { row: 1 }, reason: :conflict(_) }]
+}
+
+// This breaks the laws, since 1 conflicts with 5 but not with 9, which covers 5.
+data Fickle { value: Int }
+
+Fickle is Join {
+  fn join(edit self, other: Fickle) { @value = max(@value, other.value) }
+  fn conflicts_with(self, other: Fickle) -> Bool { (@value, other.value) is (1, 5) | (5, 1) }
+}
+
+fn merge_fickle_values() -> Size {
+  var a = LearningMap<Int, Fickle>.new(), b = LearningMap<Int, Fickle>.new()
+  _ = a.try_write(0, Fickle { value: 1 }, "ann")
+  for value in [5, 9] { _ = b.try_write(0, Fickle { value }, "bob") }
+  a.merge(b).gained
+}
+
+test "a merge panics before it would join values that conflict" {
+  sim.allow_panics(1)
+  expect tasks.isolated(merge_fickle_values) fails tasks.StopReport { .. }
 }
