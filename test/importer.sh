@@ -24,6 +24,9 @@ fn main() {
   var map = LearningMap<Int, Options>.new()
   narrowed = map.when(1, :at_least(Options { bits: 3 }))
   map.write(1, Options { bits: 1 }, "ann")
+  var pooled = LearningMap<Int, Options>.new()
+  _ = pooled.merge(map)
+  _ = map.merge_all_or_nothing(pooled)
   Console.print("{map.status(narrowed)} {map.take_ticket(narrowed) is not none}")
 }
 END

@@ -46,9 +46,19 @@ fn note<V: Join>(edit map: LearningMap<Int, V>, value: V) {
   _ = map.try_write(1, value, "ann")
 }
 
+fn pool<V: Join>(edit map: LearningMap<Int, V>, giver: LearningMap<Int, V>, is_strict: Bool) {
+  claim map.keeps_frozen_keys(old map) and map.has_fired_what_is_met(old map)
+  claim map.has_merged(giver, old map) or identical(map, old map)
+  claim if (old map).can_merge(giver) { map.can_explain_values() }
+
+  if is_strict { _ = map.merge_all_or_nothing(giver) } else { _ = map.merge(giver) }
+}
+
 fn use_with<V: Join>(value: V) {
   var map = LearningMap<Int, V>.new()
   note(edit map, value)
+  var pooled = LearningMap<Int, V>.new()
+  pool(edit pooled, map, true)
 }
 
 fn main() {
