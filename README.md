@@ -32,6 +32,8 @@ the write to port by bob conflicts with what ann wrote
 | `new(id)` | Makes an empty map. The id ties its thresholds to it, and is 0 if you leave it out. |
 | `write(key, value, source)` | Joins the value in, and returns whether that added anything. It fails with `Conflict`, which names the sources involved, or with `TooLate` if it would add to a frozen key. |
 | `try_write(key, value, source)` | The same, but returns an `Outcome`, where a conflict has the earlier writes' values too. |
+| `merge(giver)` | Joins in each of another map's keys that isn't refused. It reports how many `gained`, and the `refusals`. |
+| `merge_all_or_nothing(giver)` | The same if no key is refused, and returns `:merged(gained)`. Otherwise it changes nothing, and returns `:refused(refusals)`. |
 | `when(key, level)` | Registers a threshold. A level is `:written`, `:at_least(value)` or `:passes(test)`. |
 | `when_all(goals)` | Registers one that needs each of several keys to reach its level. |
 | `take_ticket(threshold)`, `take_tickets()` | Hands over one threshold's ticket, or all that are ready. Each is handed over once. |
@@ -64,10 +66,49 @@ test "Options obeys the laws of a join" (samples: [Options; 4]) { laws.check(sam
 ```
 demo/main.stet is a whole program with a join of its own, in which friends settle on a time to meet.
 
+## Merging
+Workers can each fill a map of their own, and merge it into another at any time, as often as they like. The giver needn't be frozen, and is left as it was.
+
+```stet
+import local/learnmap { LearningMap }
+import local/learnmap/joins { Agree }
+
+type Settings = LearningMap<Text, Agree<Int>>
+
+fn main() {
+  var pooled = Settings.new(id: 1), east = Settings.new(id: 2), west = Settings.new(id: 3)
+  has_retries = pooled.when("retries", :written)
+  east.write("port", Agree(80), "ann")
+  west.write("retries", Agree(3), "cy")
+  west.write("port", Agree(443), "bob")
+
+  match pooled.merge_all_or_nothing(east) {
+    :merged(gained) => Console.print("east added to {gained} key")
+    :refused(refusals) => for refusal in refusals { Console.print("{refusal}") }
+  }
+
+  report = pooled.merge(west)
+  Console.print("west added to {report.gained} key")
+  for refusal in report.refusals { Console.print("{refusal}") }
+  if pooled.take_ticket(has_retries) is not none { Console.print("retries is known") }
+}
+```
+```text
+east added to 1 key
+west added to 1 key
+what bob wrote to port in the giver conflicts with what ann wrote in the receiver
+retries is known
+```
+
+- **Each key is decided as a whole,** as one write of the giver's value would be. Nothing of a refused key gets in. `merge` doesn't fail, so look at its `refusals`.
+- **A `Refusal` has a `key` and a `reason`,** which is `:too_late` or `:conflict(sources)`. `sources.receiver` and `sources.giver` list the original writers, oldest first, of every kept write that contradicts a single one on the other side. If there's no such pair, they list a group that contradict together, of which none can be left out.
+- **Sources travel.** When a key gains, the giver's kept writes arrive in their old order, and those that add something are kept for later conflicts to name.
+- **The receiver's thresholds see a merge as one write.** The giver's thresholds, tickets and freezes stay behind.
+
 ## What still depends on the order
 - Which of two conflicting writes is refused, and whether a write gets in before a freeze. Freeze a key once its writers are done.
 - Whether a write "added anything", and so whether a conflict can name it. Of two workers who wrote the same value, only the first is named.
-- The order of an `unordered()` result.
+- The order of an `unordered()` result, and of a merge's refusals.
 - Which of two values a key keeps, if they're `==` but can be told apart, as 0.0 and -0.0 can. It keeps the first.
 - A `:passes` test that can stop passing as the value grows, such as "has exactly two members".
 
@@ -80,23 +121,31 @@ An `:at_least` threshold on a `Union` carries on from the member that it last fo
 
 A conflict goes through all of its key's kept writes, and copies those that it names. If none contradicts the refused write alone, it goes through them again for each one that it names. A conflict that takes 10,000 writes together costs about a second, and one that takes 40,000 about 15.
 
+A merge without conflicts goes through the giver's keys, and the kept writes of those that gain, but not through the receiver's other keys. Merging a million keys takes 0.1 to 0.4 seconds, which is up to about twice as long as writing them. Merging 10,000 maps of ten keys into a map of a million takes a few hundredths of a second in all. A repeated merge still looks at each of the giver's keys, but keeps nothing more.
+
+A merge's conflict goes through both sides' kept writes for that key, which takes about a tenth of a second for a million each. Those that contradict the other side's whole value are then tried in pairs, so they multiply: 10,000 on each side take about 0.15 seconds, and 100,000 about 45. If it needs a group, that costs as a write's does, on each side.
+
 ## What's proved
 The proofs are for `Max`, `Min`, `Agree` and `Union` of Int, and for one small join in which three values can conflict when no two do, all with Int keys. They're about calls that return, so they don't rule out a panic.
 - **Order.** The same writes to a new map, in any order, with any repeats and by `write` or `try_write`, either always meet a conflict or always leave each key with the same value. That's the least value that covers all of the key's writes.
 - **Refusals.** A write is refused exactly when it conflicts with the key's value, or would add to a frozen key. Its `Conflict` or `TooLate` has that write's key and source. A refused write changes nothing, and no write changes another key.
 - **Freezing.** Only `freeze` and `freeze_all` freeze a key. It then stays frozen, and its value never changes. `get` gives a key's value exactly when it's frozen. `entries` and `unordered` only succeed when every key is, and then give them all, with `entries` in order of key.
-- **Thresholds.** A threshold fires on the first write after which all of its goals are met, or at once if they already are. Whatever calls follow on that map, its ticket waits until it's taken, is handed over once, and has the threshold's goals. `status` is right about whether it has fired, and whether its ticket was taken. It calls one that hasn't fired `:unreachable` exactly when a key is frozen short of its level or conflicts with it, and that one then never fires.
+- **Thresholds.** A threshold fires on the first write or merge after which all of its goals are met, or at once if they already are. Whatever calls follow on that map, its ticket waits until it's taken, is handed over once, and has the threshold's goals. `status` is right about whether it has fired, and whether its ticket was taken. It calls one that hasn't fired `:unreachable` exactly when a key is frozen short of its level or conflicts with it, and that one then never fires.
 - **Several maps.** A map doesn't accept a threshold from a map with a different id. Nothing is proved of two maps with the same id.
-- **Conflicts.** If a join can conflict, a key keeps each write that added to it, with its source, and its value is just what those writes say. A conflict names at least one of them and nothing else, and no value could include the named writes and the refused one. It leaves out no kept write that contradicts the refused one alone.
+- **Conflicts.** If a join can conflict, a key keeps each direct write that added to it, with its source, and its value is just what its kept writes say. A write's conflict names at least one of them and nothing else, and no value could include the named writes and the refused one. It leaves out no kept write that contradicts the refused one alone.
+- **Routes.** However writes are spread over new maps with nothing frozen, merging them into one, by any route, with any repeats and by either form, meets a conflict exactly when writing them directly would. Otherwise it leaves each key with the same value.
+- **Merges.** A merge refuses a key exactly when a write of the giver's value would be refused, and reports each such key once, with that write's reason. Its count is of the keys that gain. Every other key keeps its value and its kept writes. An all-or-nothing merge is refused exactly when some key is, and then changes nothing at all.
+- **Sources in a merge.** A key that gains keeps its own kept writes first, and after them only ones that the giver kept, with their sources. Its value is still just what they say, and a join that never conflicts still keeps none. A conflict gives the sources of at least one kept write from each side and nothing else, and no value could include all of those writes. It leaves out no two that contradict each other.
 - **Joins.** `Max` keeps the larger value, `Min` the smaller and `Union` the members of both, and `Agree` conflicts exactly when two values differ. A union's `size`, `sorted` and `unordered` agree with its members. The default `covers` and `conflicts_with` are right for a join that keeps the larger number.
 
 ## What's only tested
 - That a conflict names its writes oldest first and names none that it could do without, and the failures' messages.
+- That a merge keeps the giver's writes in their old order, and none that adds nothing, and that both forms name the same sources.
 - The order of `take_tickets`, and `laws.check`.
 - Other types, such as text and floats, and other joins, such as this page's `Options`.
 - That proper use doesn't panic, as the search for a conflict's writes would if it found none.
 - Sharing a map between tasks, by simulation.
-- The costs. test/large.stet runs the large cases above and prints their times, apart from those of `status` and of a large group of writes, which were timed by hand. Only that of a large union among other members has a limit.
+- The costs. test/large.stet runs the large cases above and prints their times, apart from those of `status`, of a large group of writes and of 100,000 pairs, which were timed by hand. Only those of a large union among other members and of many small merges have a limit.
 
 ## What's checked at run time
-A NaN in a `Max`, `Min` or `Agree` panics, and so does passing `take_ticket` or `status` a threshold that the map doesn't own. Nothing checks a join of your own unless you call `laws.check`, which tries up to three of your samples at a time.
+A NaN in a `Max`, `Min` or `Agree` panics, and so does passing `take_ticket` or `status` a threshold that the map doesn't own. A merge panics if one of the giver's writes conflicts with a key when their whole value didn't, which a lawful join rules out. Nothing else checks a join of your own unless you call `laws.check`, which tries up to three of your samples at a time.

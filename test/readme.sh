@@ -18,6 +18,9 @@ block() {
 block 1 > src/main.stet
 test "$(stet run src/main.stet)" = "$(block 2)"
 
+block 4 > src/main.stet
+test "$(stet run src/main.stet)" = "$(block 5)"
+
 block 3 > src/options.stet
 cat > src/options.tests <<'END'
 import sim
