@@ -28,10 +28,20 @@ pub fn writes_between<V: Join>(ours: Side<V>, theirs: Side<V>) -> (List<Write<V>
 
   // A write can only contradict one of the other side's if it contradicts their join. Testing that
   // first saves trying every pair from two long histories.
+  proof conflicts_reach_the_join(theirs.value, theirs.writes, ours.writes)
+  proof conflicts_reach_the_join(ours.value, ours.writes, theirs.writes)
   our_suspects = ours.writes.filter(write => theirs.value.conflicts_with(write.value))
   their_suspects = theirs.writes.filter(write => ours.value.conflicts_with(write.value))
   our_direct = opposed_by(our_suspects, their_suspects)
-  if not our_direct.is_empty() { return (our_direct, opposed_by(their_suspects, our_direct)) }
+  if not our_direct.is_empty() {
+    their_direct = opposed_by(their_suspects, our_direct)
+    prove if is_mergeable<V>() {
+      any other in their_direct { our_direct[0].value.conflicts_with(other.value) }
+    }
+
+    proof conflict_shows_incompatible(our_direct, their_direct)
+    return (our_direct, their_direct)
+  }
 
   // Each write in our group is needed against all of theirs, so it's still needed against fewer.
   our_group = group_against(ours.writes, theirs.value)
@@ -203,16 +213,36 @@ pub spec fn are_compatible<V: Join>(ours: [Write<V>], theirs: [Write<V>]) -> Boo
   any bound: V { covers_writes(bound, ours) and covers_writes(bound, theirs) }
 }
 
-pub proof fn cover_shows_compatible<V: Join>(bound: V, ours: [Write<V>], theirs: [Write<V>]) {
-  claim if covers_writes(bound, ours) and covers_writes(bound, theirs) {
-    are_compatible(ours, theirs)
-  }
-}
-
 spec fn covers_writes<V: Join>(bound: V, writes: [Write<V>]) -> Bool {
   every write in writes { bound.covers(write.value) }
 }
 
 spec fn is_among<V: Join>(write: Write<V>, writes: [Write<V>]) -> Bool {
   any each in writes { identical(each, write) }
+}
+
+proof fn conflicts_reach_the_join<V: Join>(whole: V, parts: [Write<V>], others: [Write<V>]) {
+  claim if is_mergeable<V>() and is_join_of(whole, parts) {
+    every part in parts {
+      every other in others {
+        if part.value.conflicts_with(other.value) or other.value.conflicts_with(part.value) {
+          whole.conflicts_with(other.value)
+        }
+      }
+    }
+  }
+}
+
+proof fn conflict_shows_incompatible<V: Join>(ours: [Write<V>], theirs: [Write<V>]) {
+  require ours.size > 0
+
+  claim if is_mergeable<V>() and any other in theirs { ours[0].value.conflicts_with(other.value) } {
+    not are_compatible(ours, theirs)
+  }
+}
+
+pub proof fn cover_shows_compatible<V: Join>(bound: V, ours: [Write<V>], theirs: [Write<V>]) {
+  claim if covers_writes(bound, ours) and covers_writes(bound, theirs) {
+    are_compatible(ours, theirs)
+  }
 }

@@ -16,6 +16,7 @@ import local/learnmap/joins { Join, Union }
 data Score { points: Int }
 data Flags { bits: u8 }
 data Tags { names: Set<Text> }
+data Options { bits: u8 } where bits != 0
 type Vote = undecided | yes | no
 
 Score is Join {
@@ -29,6 +30,11 @@ Flags is Join {
 Tags is Join {
   fn join(edit self, other: Tags) { @names.add_all(other.names) }
   fn covers(self, other: Tags) -> Bool { @names.has_all(other.names) }
+}
+
+Options is Join {
+  fn join(edit self, other: Options) { @bits &= other.bits }
+  fn conflicts_with(self, other: Options) -> Bool { (@bits & other.bits) == 0 }
 }
 
 Vote is Join {
@@ -65,6 +71,7 @@ fn main() {
   use_with(Score { points: 1 })
   use_with(Flags { bits: 1 })
   use_with(Tags { names: Set() })
+  use_with(Options { bits: 1 })
   use_with(Vote.yes)
   use_with(Union<Text>(["a"]))
 }
