@@ -1,7 +1,7 @@
 # Notes
 
 ## Open questions about the spec
-None.
+- **May a merge's conflict be slow?** A cost is only given for merges without conflicts, so we take it that it may. It's quadratic when many writes to one key each contradict a different write on the other side, and README.md has the times. Halving the histories would speed that up for some joins, but only asking more of a join would for all.
 
 ## Rules that must always hold
 1. The same conflict-free writes give me the same map, in any order and with any repeats.

@@ -123,7 +123,7 @@ A conflict goes through all of its key's kept writes, and copies those that it n
 
 A merge without conflicts goes through the giver's keys, and the kept writes of those that gain, but not through the receiver's other keys. Merging a million keys takes 0.1 to 0.4 seconds, which is up to about twice as long as writing them. Merging 10,000 maps of ten keys into a map of a million takes a few hundredths of a second in all. A repeated merge still looks at each of the giver's keys, but keeps nothing more.
 
-A merge's conflict goes through both sides' kept writes for that key, which takes about a tenth of a second for a million each. Those that contradict the other side's whole value are then tried in pairs, so they multiply: 10,000 on each side take about 0.15 seconds, and 100,000 about 45. If it needs a group, that costs as a write's does, on each side.
+A merge's conflict goes through both sides' kept writes for that key, which takes about a tenth of a second for a million each. Those that contradict the other side's whole value are then tried in pairs, newest first. That's quick for bounds that have crossed, where the newest settles it. But if each contradicts a different write, they multiply: 10,000 such pairs take a fifth of a second, and 100,000 about a minute. If it needs a group, that costs as a write's does, on each side.
 
 ## What's proved
 The proofs are for `Max`, `Min`, `Agree` and `Union` of Int, and for one small join in which three values can conflict when no two do, all with Int keys. They're about calls that return, so they don't rule out a panic.

@@ -20,44 +20,75 @@ pub data Side<V> { writes: [Write<V>], value: read V }
 // Given two sides whose values conflict, returns the writes of each that contradict a single write
 // of the other, oldest first. If there are none, it returns a group that contradict together.
 pub fn writes_between<V: Join>(ours: Side<V>, theirs: Side<V>) -> (List<Write<V>>, List<Write<V>>) {
-  claim if is_mergeable<V>()
-      and is_join_of(ours.value, ours.writes)
-      and is_join_of(theirs.value, theirs.writes) {
+  claim if can_compare(ours, theirs) {
     is_fair_blame_between(result.0, result.1, ours.writes, theirs.writes)
   }
 
-  // A write can only contradict one of the other side's if it contradicts their join. Testing that
-  // first saves trying every pair from two long histories.
-  proof conflicts_reach_the_join(theirs.value, theirs.writes, ours.writes)
-  proof conflicts_reach_the_join(ours.value, ours.writes, theirs.writes)
-  our_suspects = ours.writes.filter(write => theirs.value.conflicts_with(write.value))
-  their_suspects = theirs.writes.filter(write => ours.value.conflicts_with(write.value))
-  our_direct = opposed_by(our_suspects, their_suspects)
-  if not our_direct.is_empty() {
-    their_direct = opposed_by(their_suspects, our_direct)
-    prove if is_mergeable<V>() {
-      any other in their_direct { our_direct[0].value.conflicts_with(other.value) }
-    }
+  direct = pairs_between(ours, theirs)
+  proof clash_shows_incompatible(direct.0, direct.1)
+  if direct.0.is_empty() { group_between(ours, theirs) } else { direct }
+}
 
-    proof conflict_shows_incompatible(our_direct, their_direct)
-    return (our_direct, their_direct)
+fn pairs_between<V: Join>(ours: Side<V>, theirs: Side<V>) -> (List<Write<V>>, List<Write<V>>) {
+  claim every write in result.0 { is_among(write, ours.writes) }
+  claim every write in result.1 { is_among(write, theirs.writes) }
+  claim if can_compare(ours, theirs) and result.0.size > 0 {
+    any other in result.1 { clash(result.0[0], other) }
   }
 
-  // Each write in our group is needed against all of theirs, so it's still needed against fewer.
-  our_group = group_against(ours.writes, theirs.value)
-  (our_group, group_against(theirs.writes, join_of(our_group)))
+  claim if can_compare(ours, theirs) {
+    has_every_pair(result.0, result.1, ours.writes, theirs.writes)
+  }
+
+  proof clashes_are_mutual<V>()
+  their_suspects = suspects(theirs.writes, ours)
+  our_direct = opposed_by(suspects(ours.writes, theirs), their_suspects)
+  their_direct = opposed_by(their_suspects, our_direct)
+  (our_direct, their_direct)
+}
+
+// A write can only contradict one of the other side's if it contradicts their join. Testing that
+// first saves trying every pair from two long histories.
+fn suspects<V: Join>(writes: [Write<V>], side: Side<V>) -> List<Write<V>> {
+  claim every write in result { is_among(write, writes) }
+  claim if is_mergeable<V>() and is_join_of(side.value, side.writes) {
+    every write in writes {
+      every other in side.writes {
+        if clash(write, other) { is_among(write, result) }
+      }
+    }
+  }
+
+  proof clashes_reach_the_join(writes, side)
+  writes.filter(write => side.value.conflicts_with(write.value))
 }
 
 fn opposed_by<V: Join>(writes: [Write<V>], others: [Write<V>]) -> List<Write<V>> {
   claim every write in result {
-    is_among(write, writes) and any other in others { write.value.conflicts_with(other.value) }
+    is_among(write, writes) and any other in others { clash(write, other) }
   }
 
   claim every write in writes {
-    if any other in others { write.value.conflicts_with(other.value) } { is_among(write, result) }
+    every other in others {
+      if clash(write, other) { is_among(write, result) }
+    }
   }
 
-  writes.filter(write => others.any(other => write.value.conflicts_with(other.value)))
+  // The newest is tried first. Where each write outdoes the last, as a bound does, that's enough.
+  writes.filter(write => {
+    others.find_last_where(other => write.value.conflicts_with(other.value)) is not none
+  })
+}
+
+// Each write in our group is needed against all of theirs, so it's still needed against fewer.
+fn group_between<V: Join>(ours: Side<V>, theirs: Side<V>) -> (List<Write<V>>, List<Write<V>>) {
+  claim result.0.size > 0 and every write in result.0 { is_among(write, ours.writes) }
+  claim result.1.size > 0 and every write in result.1 { is_among(write, theirs.writes) }
+  claim if is_mergeable<V>() { not are_compatible(result.0, result.1) }
+
+  our_group = group_against(ours.writes, theirs.value)
+  their_group = group_against(theirs.writes, join_of(our_group))
+  (our_group, their_group)
 }
 
 fn join_of<V: Join>(writes: [Write<V>]) -> V {
@@ -142,13 +173,31 @@ pub spec fn is_fair_blame_between<V: Join>(
     and (every write in our_named { is_among(write, ours) })
     and (every write in their_named { is_among(write, theirs) })
     and not are_compatible(our_named, their_named)
-    and every write in ours {
-      every other in theirs {
-        if write.value.conflicts_with(other.value) {
-          is_among(write, our_named) and is_among(other, their_named)
-        }
-      }
+    and has_every_pair(our_named, their_named, ours, theirs)
+}
+
+spec fn has_every_pair<V: Join>(
+  our_named: [Write<V>],
+  their_named: [Write<V>],
+  ours: [Write<V>],
+  theirs: [Write<V>],
+) -> Bool {
+  every write in ours {
+    every other in theirs {
+      if clash(write, other) { is_among(write, our_named) and is_among(other, their_named) }
     }
+  }
+}
+
+spec fn clash<V: Join>(write: Write<V>, other: Write<V>) -> Bool {
+  opaque  // Some proofs get stuck if they look inside a user's join.
+  write.value.conflicts_with(other.value)
+}
+
+spec fn can_compare<V: Join>(ours: Side<V>, theirs: Side<V>) -> Bool {
+  is_mergeable<V>()
+    and is_join_of(ours.value, ours.writes)
+    and is_join_of(theirs.value, theirs.writes)
 }
 
 // What naming a conflict's writes needs of a join. The claims suppose this, so that they're true of
@@ -165,6 +214,7 @@ pub spec fn is_lawful<V: Join>() -> Bool {
 // writes singly: values conflict in either order but never with themselves, and covering is
 // transitive.
 pub spec fn is_mergeable<V: Join>() -> Bool {
+  opaque
   is_lawful<V>() and every first: V {
     not first.conflicts_with(first) and every second: V {
       first.conflicts_with(second) == second.conflicts_with(first) and every third: V {
@@ -221,22 +271,26 @@ spec fn is_among<V: Join>(write: Write<V>, writes: [Write<V>]) -> Bool {
   any each in writes { identical(each, write) }
 }
 
-proof fn conflicts_reach_the_join<V: Join>(whole: V, parts: [Write<V>], others: [Write<V>]) {
-  claim if is_mergeable<V>() and is_join_of(whole, parts) {
-    every part in parts {
-      every other in others {
-        if part.value.conflicts_with(other.value) or other.value.conflicts_with(part.value) {
-          whole.conflicts_with(other.value)
-        }
+proof fn clashes_are_mutual<V: Join>() {
+  claim if is_mergeable<V>() {
+    every write: Write<V> {
+      every other: Write<V> { clash(write, other) == clash(other, write) }
+    }
+  }
+}
+
+proof fn clashes_reach_the_join<V: Join>(writes: [Write<V>], side: Side<V>) {
+  claim if is_mergeable<V>() and is_join_of(side.value, side.writes) {
+    every write in writes {
+      every other in side.writes {
+        if clash(write, other) { side.value.conflicts_with(write.value) }
       }
     }
   }
 }
 
-proof fn conflict_shows_incompatible<V: Join>(ours: [Write<V>], theirs: [Write<V>]) {
-  require ours.size > 0
-
-  claim if is_mergeable<V>() and any other in theirs { ours[0].value.conflicts_with(other.value) } {
+proof fn clash_shows_incompatible<V: Join>(ours: [Write<V>], theirs: [Write<V>]) {
+  claim if is_mergeable<V>() and ours.size > 0 and any other in theirs { clash(ours[0], other) } {
     not are_compatible(ours, theirs)
   }
 }

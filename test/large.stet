@@ -143,6 +143,29 @@ fn conflict_between_long_histories(size: Size, pairs: Size) {
   check(sources.receiver.size == pairs and sources.giver.size == pairs)
 }
 
+data Bounds { low: Int, high: Int } where low <= high
+
+Bounds is Join {
+  fn join(edit self, other: Bounds) {
+    self = Bounds { low: max(@low, other.low), high: min(@high, other.high) }
+  }
+
+  fn conflicts_with(self, other: Bounds) -> Bool { @high < other.low or other.high < @low }
+}
+
+// Every write contradicts the other side's newest, and few contradict its oldest.
+fn conflict_between_crossed_bounds() {
+  var rising = LearningMap<Int, Bounds>.new(), falling = LearningMap<Int, Bounds>.new()
+  for n in 1..=count {
+    rising.write(0, Bounds { low: n, high: count }, "worker")
+    falling.write(0, Bounds { low: 0, high: count - n }, "worker")
+  }
+
+  report = rising.merge(falling)
+  :conflict(sources) = report.refusals[0].reason else panic("wrong answer")
+  check(sources.receiver.size == count and sources.giver.size == count)
+}
+
 fn timed<E>(name: Str, work: fn() fails E) fails E {
   start = Clock.monotonic()
   work()
@@ -162,4 +185,5 @@ fn main() {
   timed("one large merge of kept writes", () => one_large_merge(Agree(1)))
   timed("a conflict between long histories", () => conflict_between_long_histories(count, 2))
   timed("a conflict of many pairs", () => conflict_between_long_histories(10_000, 10_000))
+  timed("a conflict between crossed bounds", conflict_between_crossed_bounds)
 }
