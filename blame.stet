@@ -87,7 +87,14 @@ fn group_between<V: Join>(ours: Side<V>, theirs: Side<V>) -> (List<Write<V>>, Li
   claim if is_mergeable<V>() { not are_compatible(result.0, result.1) }
 
   our_group = group_against(ours.writes, theirs.value)
-  their_group = group_against(theirs.writes, join_of(our_group))
+  together = join_of(our_group)
+  their_group = group_against(theirs.writes, together)
+
+  // Whatever covered both groups would cover `together` too, and so conflict with itself.
+  prove if is_mergeable<V>() {
+    contradict(their_group, together) and every bound: V { not bound.conflicts_with(bound) }
+  }
+
   (our_group, their_group)
 }
 
