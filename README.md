@@ -140,7 +140,7 @@ The proofs are for `Max`, `Min`, `Agree` and `Union` of Int, and for one small j
 
 ## What's only tested
 - That a conflict names its writes oldest first and names none that it could do without, and the failures' messages.
-- That a merge keeps the giver's writes in their old order, and none that adds nothing, and that both forms name the same sources.
+- That a merge keeps just those of the giver's writes that add something, in their old order, and that both forms name the same sources.
 - The order of `take_tickets`, and `laws.check`.
 - Other types, such as text and floats, and other joins, such as this page's `Options`.
 - That proper use doesn't panic, as the search for a conflict's writes would if it found none.
