@@ -1,7 +1,7 @@
 # Notes
 
 ## Open questions about the spec
-- **May a merge's conflict be slow?** A cost is only given for merges without conflicts, so we take it that it may. It's quadratic when many writes to one key each contradict a different write on the other side, and README.md has the times. Halving the histories would speed that up for some joins, but only asking more of a join would for all.
+- **Should a fallback fill a key that's already frozen with no value?** The ticket gives the fallback to any key with no value, but that would break rules 4 and 5: a reader may already have seen the key empty, or been told that its threshold is unreachable. So the key stays empty, and the call gives no value and says that the fallback wasn't used. Fallbacks therefore have to come before `freeze_all`.
 
 ## Rules that must always hold
 1. The same conflict-free writes give me the same map, in any order and with any repeats.
@@ -12,6 +12,8 @@
 6. A conflict names only writes that were really made and really contradict each other, however many merges they came through.
 7. A refused write changes nothing. A key that a merge refuses stays just as it was, and a refused all-or-nothing merge changes nothing at all.
 8. However conflict-free writes are spread over maps with nothing frozen, merging them all into one, in any order, by any route and with any repeats, gives the same values and tickets as writing them there directly.
+9. A fallback never changes a value that its key already has, and an ignored one is never named in a conflict.
+10. After I freeze a key with a fallback, that key is frozen, and no other key has been changed or frozen.
 
 ## Other rules
 - A conflicting write is refused, and its key keeps its value. Only the writer hears of it.
@@ -36,3 +38,10 @@
 - When a key gains, the giver's kept writes arrive then, in their old order, so they're newer than all of the receiver's. One that adds nothing when it arrives isn't kept.
 - Thresholds see a merge as one step, so none fires on a state in which only some of its keys have arrived.
 - A merge without conflicts takes about as long as making the giver's writes directly, however many other keys the receiver has.
+- A merge's conflict may be as slow as README.md says. It's quadratic when many writes to one key each contradict a different write on the other side.
+
+### Fallbacks
+- A fallback is used only if its key has no value and isn't frozen yet. An empty union that was written is a value.
+- Otherwise it's ignored: it isn't combined, kept or checked for a conflict.
+- I'm told the key's exact value, and whether this call used its fallback. So a repeat, with any fallback, gives the same value and says that it wasn't used.
+- A fallback that's used counts as a write by its source, in all of the rules above. It fires thresholds, is named in conflicts and travels in merges, though its freeze doesn't.
