@@ -26,7 +26,9 @@ pub type LearningMap<K: Key + Owned + Copy, V: Join> {
   claim every pub method { @keeps_frozen_keys(old self) }
 
   // A key is only frozen when someone asks for that.
-  claim every pub method except [freeze, freeze_all] { @freezes_same_keys(old self) }
+  claim every pub method except [freeze, freeze_with_fallback, freeze_all] {
+    @freezes_same_keys(old self)
+  }
 
   // No threshold is left waiting when all of its goals are met.
   claim @readers.is_sound(@values)
@@ -37,17 +39,24 @@ pub type LearningMap<K: Key + Owned + Copy, V: Join> {
     if (old self).can_explain_values() { @can_explain_values() }
   }
 
-  // Only a write or a merge changes a value, or the writes that are kept.
-  claim every pub method except [write, try_write, merge, merge_all_or_nothing] {
-    identical(@values, old @values) and identical(@history, old @history)
-  }
-
-  // Freezing fires nothing.
+  // Only a write, a merge or a fallback changes a value, or the writes that are kept.
   claim every pub method except [
     write,
     try_write,
     merge,
     merge_all_or_nothing,
+    freeze_with_fallback,
+  ] {
+    identical(@values, old @values) and identical(@history, old @history)
+  }
+
+  // Plain freezing fires nothing.
+  claim every pub method except [
+    write,
+    try_write,
+    merge,
+    merge_all_or_nothing,
+    freeze_with_fallback,
     when,
     when_all,
     take_ticket,
@@ -66,6 +75,10 @@ pub type Ticket<K, V> = thresholds.Ticket<K, V>
 // alone, it has a group that do together, of which none can be left out. A write that added nothing
 // isn't named.
 pub type Outcome<V> = added | already_known | conflict(List<Write<V>>) | too_late
+
+// What came of freezing a key with a fallback. `value` is the key's exact value, which is only none
+// if the key was already frozen without one.
+pub data Settled<V> { value: V?, used_fallback: Bool }
 
 // The write by `source` contradicts those by `earlier`. This and TooLate hold text, and not a K or
 // a V, because a function can't pass on one generic failure from two types of map.
@@ -310,6 +323,19 @@ pub fn LearningMap.freeze(edit self, key: read K) -> ignorable V? {
   @frozen_keys.add(key)
   value = try @values.get(key)
   value
+}
+
+// Freezes a key, after writing `fallback` to it by `source` if it has no value. Otherwise the
+// fallback is ignored. A key that's already frozen stays as it is, even if it's empty, so call this
+// before `freeze_all`.
+pub fn LearningMap.freeze_with_fallback(
+  edit self,
+  key: read K,
+  take fallback: V,
+  source: Str,
+) -> Settled<V> {
+  used_fallback = not @values.has(key) and @try_write(key, fallback, source) is :added
+  Settled { value: @freeze(key), used_fallback }
 }
 
 // Freezes every key, including those that haven't been written.
