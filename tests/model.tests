@@ -25,6 +25,7 @@ type Step =
   | take_one(u8)
   | take_all
   | freeze(Place)
+  | freeze_with_fallback(Place, Bits)
   | freeze_all
 
 data Entry { place: Place, bits: u8, source: Text }
@@ -125,6 +126,19 @@ fn write(edit map: Subject, edit model: Model, place: Place, bits: u8) {
   model.fire()
 }
 
+fn freeze_with_fallback(edit map: Subject, edit model: Model, place: Place, bits: u8) {
+  source = "{model.name}'s fallback {model.log.size}"
+  is_used = model.value(place) is none and not model.frozen.has(place)
+  if is_used {
+    model.log.push(Entry { place, bits, source })
+    model.fire()
+  }
+
+  model.frozen.push(place)
+  settled = map.freeze_with_fallback(place, Options { bits }, source)
+  expect settled.value?.bits == model.value(place) and settled.used_fallback == is_used
+}
+
 fn take_step(edit map: Subject, edit model: Model, step: Step) {
   match step {
     :write(place, bits) => write(edit map, edit model, place, bits)
@@ -158,6 +172,7 @@ fn take_step(edit map: Subject, edit model: Model, step: Step) {
       expect map.freeze(place)?.bits == model.value(place)
       model.frozen.push(place)
     }
+    :freeze_with_fallback(place, bits) => freeze_with_fallback(edit map, edit model, place, bits)
     :freeze_all => {
       map.freeze_all()
       model.frozen.extend(Place.all)

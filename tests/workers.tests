@@ -5,7 +5,15 @@ import sim
 import tasks
 import learnmap/joins { Agree, Union }
 
-shared port Votes = LearningMap<Int, Union<Int>> { write, merge, when_all, take_ticket, freeze }
+shared port Votes = LearningMap<Int, Union<Int>> {
+  write,
+  merge,
+  when_all,
+  take_ticket,
+  freeze,
+  freeze_with_fallback,
+}
+
 shared port Facts = LearningMap<Text, Agree<Int>> { write, merge_all_or_nothing, freeze }
 
 test "each reader gets one ticket, however the workers interleave" {
@@ -71,6 +79,32 @@ test "a freeze that races with workers reads just the writes that were accepted"
 
     for worker, was_accepted in accepted { expect was_accepted == (seen?.has(worker) else false) }
     expect Votes.freeze(1) == seen
+  }
+}
+
+test "of fallbacks that race with workers, one is used only if no write got in first" {
+  with Votes = LearningMap<Int, Union<Int>>.new() {
+    workers = [0, 1]
+    fallbacks = [8, 9]
+    (accepted, answers) = simulate(
+      () => tasks.all(
+        () => tasks.map(workers, worker => {
+          _ = tasks.yield_now()
+          Votes.write(1, Union([worker]), "worker {worker}") catch TooLate(_) { false }
+        }),
+        () => tasks.map(fallbacks, fallback => {
+          _ = tasks.yield_now()
+          Votes.freeze_with_fallback(1, Union([fallback]), "defaults")
+        }),
+      )
+    )
+
+    written = workers.filter(worker => accepted[worker])
+    expect answers.count(answer => answer.used_fallback) == if written.is_empty() { 1 } else { 0 }
+    winner = answers.find_where(answer => answer.used_fallback)
+    expected = if winner is some(at) { Union([fallbacks[at]]) } else { Union(written) }
+    expect answers.all(answer => answer.value == expected)
+    expect Votes.freeze(1) == expected
   }
 }
 
