@@ -166,6 +166,30 @@ fn conflict_between_crossed_bounds() {
   check(sources.receiver.size == count and sources.giver.size == count)
 }
 
+fn many_fallbacks<V: Join>(written: V, fallback: V) {
+  var map = LearningMap<Int, V>.new()
+  deadline = Clock.monotonic() + 10s
+  for key in 0..count by 2 { map.write(key, written, "worker") }
+  for key in 0..count {
+    is_unwritten = key % 2 == 1
+    settled = map.freeze_with_fallback(key, fallback, "defaults")
+    check(settled.used_fallback == is_unwritten)
+    check(settled.value == if is_unwritten { fallback } else { written })
+  }
+
+  if Clock.monotonic() > deadline { panic("too slow") }
+}
+
+// This makes the same map as `many_fallbacks`, to compare their times.
+fn many_writes_and_freezes<V: Join>(even: V, odd: V) {
+  var map = LearningMap<Int, V>.new()
+  for key in 0..count by 2 { map.write(key, even, "worker") }
+  for key in 0..count {
+    if key % 2 == 1 { map.write(key, odd, "defaults") }
+    check(map.freeze(key) is not none)
+  }
+}
+
 fn timed<E>(name: Str, work: fn() fails E) fails E {
   start = Clock.monotonic()
   work()
@@ -186,4 +210,8 @@ fn main() {
   timed("a conflict between long histories", () => conflict_between_long_histories(count, 2))
   timed("a conflict of many pairs", () => conflict_between_long_histories(10_000, 10_000))
   timed("a conflict between crossed bounds", conflict_between_crossed_bounds)
+  timed("many fallbacks", () => many_fallbacks(Max(1), Max(2)))
+  timed("the same by writes and freezes", () => many_writes_and_freezes(Max(1), Max(2)))
+  timed("many fallbacks that are kept", () => many_fallbacks(Agree(1), Agree(2)))
+  timed("the same by writes and freezes", () => many_writes_and_freezes(Agree(1), Agree(2)))
 }
