@@ -334,6 +334,26 @@ pub fn LearningMap.freeze_with_fallback(
   take fallback: V,
   source: Str,
 ) -> Settled<V> {
+  claim result.used_fallback == ((old self).held(key) is none and not (old self).is_frozen(key))
+  claim identical(result.value, @held(key))
+  claim if result.used_fallback {
+    identical(@held(key), old fallback) and @has_kept(key, old fallback, source, old self)
+  } else {
+    identical(self, LearningMap { ..old self, frozen_keys: @frozen_keys })
+  }
+
+  // No real answer is ever changed, nor are the writes that a conflict with it can name.
+  claim if (old self).held(key) is not none { identical(@slot(key), (old self).slot(key)) }
+  claim every other: K {
+    other == key or identical(@slot(other), (old self).slot(other))
+  }
+
+  claim every each: K {
+    @is_frozen(each) == (each == key or (old self).is_frozen(each))
+  }
+
+  claim @has_fired_what_is_met(old self)
+
   used_fallback = not @values.has(key) and @try_write(key, fallback, source) is :added
   Settled { value: @freeze(key), used_fallback }
 }

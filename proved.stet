@@ -43,6 +43,7 @@ fn use_with<V: Join>(value: V) {
   _ = map.take_ticket(threshold)
   _ = map.take_tickets()
   map.freeze(0)
+  _ = map.freeze_with_fallback(1, value, "proof")
   _ = map.get(0)
   map.freeze_all()
   _ = map.entries()
@@ -370,6 +371,7 @@ type Call<V: Join> =
   | take_ticket(Threshold)
   | take_tickets
   | freeze(Int)
+  | freeze_with_fallback(Int, V)
   | freeze_all
 
 // Registers a threshold, lets anyone make any calls, and then asks for its ticket. Returns how many
@@ -464,6 +466,7 @@ fn hands_over<V: Join>(edit map: LearningMap<Int, V>, call: Call<V>, mine: Thres
     }
     :take_tickets => return map.take_tickets().any(ticket => ticket.threshold == mine)
     :freeze(key) => _ = map.freeze(key)
+    :freeze_with_fallback(key, value) => _ = map.freeze_with_fallback(key, value, "proof")
     :freeze_all => map.freeze_all()
   }
 
