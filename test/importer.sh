@@ -26,6 +26,7 @@ fn main() {
   map.write(1, Options { bits: 1 }, "ann")
   var pooled = LearningMap<Int, Options>.new()
   _ = pooled.merge(map)
+  _ = pooled.freeze_with_fallback(2, Options { bits: 2 }, "defaults")
   _ = map.merge_all_or_nothing(pooled)
   Console.print("{map.status(narrowed)} {map.take_ticket(narrowed) is not none}")
 }

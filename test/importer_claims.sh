@@ -60,11 +60,19 @@ fn pool<V: Join>(edit map: LearningMap<Int, V>, giver: LearningMap<Int, V>, is_s
   if is_strict { _ = map.merge_all_or_nothing(giver) } else { _ = map.merge(giver) }
 }
 
+fn settle<V: Join>(edit map: LearningMap<Int, V>, fallback: V) -> V? {
+  claim map.keeps_frozen_keys(old map) and map.has_fired_what_is_met(old map)
+  claim map.is_frozen(2) and ((old map).is_frozen(2) or result is not none)
+
+  map.freeze_with_fallback(2, fallback, "defaults").value
+}
+
 fn use_with<V: Join>(value: V) {
   var map = LearningMap<Int, V>.new()
   note(edit map, value)
   var pooled = LearningMap<Int, V>.new()
   pool(edit pooled, map, true)
+  _ = settle(edit pooled, value)
 }
 
 fn main() {
