@@ -40,6 +40,7 @@ the write to port by bob conflicts with what ann wrote
 | `status(threshold)` | Returns `:waiting`, `:unreachable`, `:ready` or `:taken`. |
 | `owns(threshold)` | Returns whether the threshold came from this map. `take_ticket` and `status` panic if it didn't. |
 | `freeze(key)` | Freezes a key, and returns a copy of its exact value. |
+| `freeze_with_fallback(key, fallback, source)` | The same, but first writes the fallback if the key has no value and isn't frozen yet. It returns a `Settled`, with the exact `value` and whether this call `used_fallback`. |
 | `get(key)` | Lends a frozen key's value. It fails with `NotFrozen` for any other key. |
 | `freeze_all()`, `entries()` | Freezes every key, and then lists the entries by key. Use `unordered()` if the keys can't be sorted. |
 
@@ -105,8 +106,40 @@ retries is known
 - **Sources travel.** When a key gains, the giver's kept writes arrive in their old order, and those that add something are kept for later conflicts to name.
 - **The receiver's thresholds see a merge as one write.** The giver's thresholds, tickets and freezes stay behind.
 
+## Fallbacks
+When the workers are done, `freeze_with_fallback` gives a value to a key that nobody wrote. **Use it on the pooled map,** after the last merge, since a worker's own fallback could conflict with another worker's real answer, or be mixed into it.
+
+```stet
+import local/learnmap { LearningMap }
+import local/learnmap/joins { Agree }
+
+type Settings = LearningMap<Text, Agree<Int>>
+
+const defaults: List<(Text, Int)> = [("port", 443), ("retries", 3)]
+
+fn main() {
+  var pooled = Settings.new(id: 1), east = Settings.new(id: 2)
+  east.write("port", Agree(80), "ann")
+  for refusal in pooled.merge(east).refusals { Console.print("{refusal}") }
+
+  for (key, fallback) in defaults {
+    settled = pooled.freeze_with_fallback(key, Agree(fallback), "defaults")
+    how = if settled.used_fallback { "by default" } else { "as chosen" }
+    if settled.value is some(setting) { Console.print("{key} is {setting.value}, {how}") }
+  }
+}
+```
+```text
+port is 80, as chosen
+retries is 3, by default
+```
+
+- **A key that has a value keeps it,** even an empty union. The fallback isn't combined, kept or checked for a conflict. So a repeated call gives the same value, and says that its fallback wasn't used.
+- **A fallback that's used counts as a write by its source.** It fires thresholds, is named in conflicts and travels in merges. The freeze stays behind.
+- **A key that was already frozen with no value stays empty,** since a frozen key never changes. Only then is `value` none. So give your fallbacks before you call `freeze_all`.
+
 ## What still depends on the order
-- Which of two conflicting writes is refused, and whether a write gets in before a freeze. Freeze a key once its writers are done.
+- Which of two conflicting writes is refused, and whether a write gets in before a freeze, and so whether a fallback is used. Freeze a key once its writers are done.
 - Whether a write "added anything", and so whether a conflict can name it. Of two workers who wrote the same value, only the first is named.
 - The order of an `unordered()` result, and of a merge's refusals.
 - Which of two values a key keeps, if they're `==` but can be told apart, as 0.0 and -0.0 can. It keeps the first.
@@ -125,12 +158,15 @@ A merge without conflicts goes through the giver's keys, and the kept writes of 
 
 A merge's conflict goes through both sides' kept writes for that key, which takes about a tenth of a second for a million each. Those that contradict the other side's whole value are then tried in pairs, newest first. That's quick for bounds that have crossed, where the newest settles it. But if each contradicts a different write, they multiply: 10,000 such pairs take a fifth of a second, and 100,000 about a minute. If it needs a group, that costs as a write's does, on each side.
 
+`freeze_with_fallback` costs about as much as a write and a freeze. A million calls take 0.2 to 0.5 seconds.
+
 ## What's proved
 The proofs are for `Max`, `Min`, `Agree` and `Union` of Int, and for one small join in which three values can conflict when no two do, all with Int keys. They're about calls that return, so they don't rule out a panic.
 - **Order.** The same writes to a new map, in any order, with any repeats and by `write` or `try_write`, either always meet a conflict or always leave each key with the same value. That's the least value that covers all of the key's writes.
 - **Refusals.** A write is refused exactly when it conflicts with the key's value, or would add to a frozen key. Its `Conflict` or `TooLate` has that write's key and source. A refused write changes nothing, and no write changes another key.
-- **Freezing.** Only `freeze` and `freeze_all` freeze a key. It then stays frozen, and its value never changes. `get` gives a key's value exactly when it's frozen. `entries` and `unordered` only succeed when every key is, and then give them all, with `entries` in order of key.
-- **Thresholds.** A threshold fires on the first write or merge after which all of its goals are met, or at once if they already are. Whatever calls follow on that map, its ticket waits until it's taken, is handed over once, and has the threshold's goals. `status` is right about whether it has fired, and whether its ticket was taken. It calls one that hasn't fired `:unreachable` exactly when a key is frozen short of its level or conflicts with it, and that one then never fires.
+- **Freezing.** Only `freeze`, `freeze_with_fallback` and `freeze_all` freeze a key. It then stays frozen, and its value never changes. `get` gives a key's value exactly when it's frozen. `entries` and `unordered` only succeed when every key is, and then give them all, with `entries` in order of key.
+- **Fallbacks.** A fallback is used exactly when its key has no value and isn't frozen, and the call says so and gives the key's value. One that's used becomes that value, and is kept with its source if the join can conflict. Otherwise nothing changes but the freeze, so no conflict can name it. The key ends up frozen, and no other key is changed or frozen.
+- **Thresholds.** A threshold fires on the first write, merge or fallback after which all of its goals are met, or at once if they already are. Whatever calls follow on that map, its ticket waits until it's taken, is handed over once, and has the threshold's goals. `status` is right about whether it has fired, and whether its ticket was taken. It calls one that hasn't fired `:unreachable` exactly when a key is frozen short of its level or conflicts with it, and that one then never fires.
 - **Several maps.** A map doesn't accept a threshold from a map with a different id. Nothing is proved of two maps with the same id.
 - **Conflicts.** If a join can conflict, a key keeps each direct write that added to it, with its source, and its value is just what its kept writes say. A write's conflict names at least one of them and nothing else, and no value could include the named writes and the refused one. It leaves out no kept write that contradicts the refused one alone.
 - **Routes.** However writes are spread over new maps with nothing frozen, merging them into one, by any route, with any repeats and by either form, meets a conflict exactly when writing them directly would. Otherwise it leaves each key with the same value.
@@ -141,11 +177,12 @@ The proofs are for `Max`, `Min`, `Agree` and `Union` of Int, and for one small j
 ## What's only tested
 - That a conflict names its writes oldest first and names none that it could do without, and the failures' messages.
 - That a merge keeps just those of the giver's writes that add something, in their old order, and that both forms name the same sources.
+- That an ignored fallback is never passed to the join.
 - The order of `take_tickets`, and `laws.check`.
 - Other types, such as text and floats, and other joins, such as this page's `Options`.
 - That proper use doesn't panic, as the search for a conflict's writes would if it found none.
 - Sharing a map between tasks, by simulation.
-- The costs. test/large.stet runs the large cases above and prints their times, apart from those of `status`, of a large group of writes and of 100,000 pairs, which were timed by hand. Only those of a large union among other members and of many small merges have a limit.
+- The costs. test/large.stet runs the large cases above and prints their times, apart from those of `status`, of a large group of writes and of 100,000 pairs, which were timed by hand. Only those of a large union among other members, of many small merges and of a million fallbacks have a limit.
 
 ## What's checked at run time
 A NaN in a `Max`, `Min` or `Agree` panics, and so does passing `take_ticket` or `status` a threshold that the map doesn't own. A merge panics if one of the giver's writes conflicts with a key when their whole value didn't, which a lawful join rules out. Nothing else checks a join of your own unless you call `laws.check`, which tries up to three of your samples at a time.

@@ -21,6 +21,9 @@ test "$(stet run src/main.stet)" = "$(block 2)"
 block 4 > src/main.stet
 test "$(stet run src/main.stet)" = "$(block 5)"
 
+block 6 > src/main.stet
+test "$(stet run src/main.stet)" = "$(block 7)"
+
 block 3 > src/options.stet
 cat > src/options.tests <<'END'
 import sim
