@@ -161,21 +161,22 @@ A merge's conflict goes through both sides' kept writes for that key, which take
 `freeze_with_fallback` costs about as much as a write and a freeze. A million calls take 0.2 to 0.5 seconds.
 
 ## What's proved
-The proofs are for `Max`, `Min`, `Agree` and `Union` of Int, and for one small join in which three values can conflict when no two do, all with Int keys. They're about calls that return, so they don't rule out a panic.
-- **Order.** The same writes to a new map, in any order, with any repeats and by `write` or `try_write`, either always meet a conflict or always leave each key with the same value. That's the least value that covers all of the key's writes.
+The proofs are for `Max`, `Min`, `Agree` and `Union` of Int, and for one small join in which three values can conflict when no two do, all with Int keys. They're about calls that return, so they don't rule out a panic. A key's *kept writes* are the ones that it remembers, with their sources, for conflicts to name.
+- **Order.** Make the same writes to a new map in any order, with any repeats, by `write` or `try_write`. Either every order meets a conflict, or every order gives each key the same value. That value says all that the key's writes do, and no more.
 - **Refusals.** A write is refused exactly when it conflicts with the key's value, or would add to a frozen key. Its `Conflict` or `TooLate` has that write's key and source. A refused write changes nothing, and no write changes another key.
-- **Freezing.** Only `freeze`, `freeze_with_fallback` and `freeze_all` freeze a key. It then stays frozen, and its value never changes. `get` gives a key's value exactly when it's frozen. `entries` and `unordered` only succeed when every key is, and then give them all, with `entries` in order of key.
-- **Fallbacks.** A fallback is used exactly when its key has no value and isn't frozen, and the call says so and gives the key's value. One that's used becomes that value, and is kept with its source if the join can conflict. Otherwise nothing changes but the freeze, so no conflict can name it. The key ends up frozen, and no other key is changed or frozen.
-- **Thresholds.** A threshold fires on the first write, merge or fallback after which all of its goals are met, or at once if they already are. Whatever calls follow on that map, its ticket waits until it's taken, is handed over once, and has the threshold's goals. `status` is right about whether it has fired, and whether its ticket was taken. It calls one that hasn't fired `:unreachable` exactly when a key is frozen short of its level or conflicts with it, and that one then never fires.
-- **Several maps.** A map doesn't accept a threshold from a map with a different id. Nothing is proved of two maps with the same id.
-- **Conflicts.** If a join can conflict, a key keeps each direct write that added to it, with its source, and its value is just what its kept writes say. A write's conflict names at least one of them and nothing else, and no value could include the named writes and the refused one. It leaves out no kept write that contradicts the refused one alone.
-- **Routes.** However writes are spread over new maps with nothing frozen, merging them into one, by any route, with any repeats and by either form, meets a conflict exactly when writing them directly would. Otherwise it leaves each key with the same value.
-- **Merges.** A merge refuses a key exactly when a write of the giver's value would be refused, and reports each such key once, with that write's reason. Its count is of the keys that gain. Every other key keeps its value and its kept writes. An all-or-nothing merge is refused exactly when some key is, and then changes nothing at all.
-- **Sources in a merge.** A key that gains keeps its own kept writes first, and after them only ones that the giver kept, with their sources. Its value is still just what they say, and a join that never conflicts still keeps none. A conflict gives the sources of at least one kept write from each side and nothing else, and no value could include all of those writes. It leaves out no two that contradict each other.
+- **Freezing.** Only `freeze`, `freeze_with_fallback` and `freeze_all` freeze a key. It then stays frozen, and its value never changes. `get` gives a key's value exactly when it's frozen. `entries` and `unordered` only succeed when every key is frozen. They then give every entry, and `entries` sorts them by key.
+- **Fallbacks.** A fallback is used exactly when its key has no value and isn't frozen. It then becomes the key's value, and a kept write if the join can conflict. Otherwise nothing changes but the freeze, so no conflict can name it. Either way, the call gives the key's value and says whether the fallback was used. The key ends up frozen, and no other key is changed or frozen.
+- **Thresholds.** A threshold fires on the first write, merge or fallback after which all of its goals are met, or at once if they already are. Its ticket has its goals, waits until it's taken, and is handed over once by that map.
+- **Status.** `status` is right about whether a threshold has fired, and whether its ticket was taken. One that hasn't fired is `:unreachable` exactly when a key is frozen short of its level or conflicts with it. It then never fires.
+- **Several maps.** A map doesn't accept a threshold from a map with a different id. That doesn't protect copies of a map, or maps that were made without an id, since they share one.
+- **Kept writes.** If a join can conflict, a key keeps each direct write that added to it, and its value is always just what its kept writes say. A merge leaves the receiver's kept writes in place, and adds only ones that the giver kept, with their sources. For a join that never conflicts, it adds none.
+- **Conflicts.** A conflict names only kept writes, and at least one, or in a merge at least one from each side. They can't all be true, counting the refused write if there is one. It names every kept write that contradicts the refused write alone, or in a merge every two that contradict each other. That it blames no innocent write as well is only tested.
+- **Merges.** A merge refuses a key exactly when a write of the giver's value would be refused, and reports each such key once, with that write's reason. It counts the keys that gain, and every key that doesn't gain keeps its value and its kept writes. An all-or-nothing merge is refused exactly when some key is, and then changes nothing at all.
+- **Routes.** Spread writes over new maps with nothing frozen, and merge those into one by any route, with any repeats and by either form of merge. That meets a conflict exactly when writing them all to one map would. Otherwise it gives each key the same value as that would.
 - **Joins.** `Max` keeps the larger value, `Min` the smaller and `Union` the members of both, and `Agree` conflicts exactly when two values differ. A union's `size`, `sorted` and `unordered` agree with its members. The default `covers` and `conflicts_with` are right for a join that keeps the larger number.
 
 ## What's only tested
-- That a conflict names its writes oldest first and names none that it could do without, and the failures' messages.
+- That each write that a conflict names either contradicts a single other one, or is needed in its group. Also that they're named oldest first, and the failures' messages.
 - That a merge keeps just those of the giver's writes that add something, in their old order, and that both forms name the same sources.
 - That an ignored fallback is never passed to the join.
 - The order of `take_tickets`, and `laws.check`.
