@@ -68,3 +68,40 @@ README.md or NOTES.md allows each of these. I saw each happen, and it could hurt
 5. **Is a warning enough for a join or a test that breaks the rules?** With a sum as the join, merging a 5 twice gave 10, though `laws.check` does catch that join. A `:passes` test for "exactly two members" fired in one order of writes and not in the other, and nothing checks for that.
 
 A merge's conflict of 100,000 pairs took 75 s, which the owner has already accepted.
+
+## 2027-01-08, of ba6b02c
+The code is the same as in the review above, so I looked where that one didn't, and carry on its numbering. I found one more slow case, and no wrong answer.
+
+These were all right:
+- Eight workers on real cores, sharing maps through a `locked port`. As their writes and merges raced, each of 20,000 tickets was handed over once. As writes raced with fallbacks, each of 100,000 keys had one winner, whom its conflicts named.
+- Keys that are optionals, bytes, variants, tuples or `Frozen`, values that are Decimals, Durations or records, and a join made of a `Max`, an `Agree` and a `Union`. A NaN still panics if it's inside a `Frozen`, or assigned to a `Max` afterward.
+- A package that imports this one, which gave the same output when called from a released Stet program, from JavaScript and from Python. `stet release` of this package passes too.
+- `stet prove` on programs with an unrelated claim, as in bug 1. It passed for ten types of the built-in joins, the demo's `Window`, a list-valued join and a set with its own `find_missing`. So did a program with `must only panic explicitly`.
+- `laws.check` with generated samples, under `stet test --thorough`. It caught five likely mistakes, such as "the latest wins" with a tie, and agreeing within a tolerance.
+- The times for keys that differ only in their high bits, 100,000 goals on one key, a `:passes` test that holds a large value, and late writes to a large frozen union.
+
+### Bug 3: a merge can take minutes when many writes all contradict the same large one
+**Input.** Use `Facts` from bug 1, given its own `covers`. In one map, write `"file{i}": "old{i}"` to key 0 by "w{i}", for each i in `0..n`. In another, make a single write to key 0 by "manifest", which has `"file{i}": "new{i}"` for every i. Merge the second into the first. A user would have this if one worker sent a whole manifest with another kind of checksum.
+
+**Right answer.** A conflict of the n writers against "manifest", in about a second at most. README.md and NOTES.md let a merge's conflict be quadratic when the writes each contradict a *different* one. Here the giver has just one write, so there are only n pairs.
+
+**What it did.** It named n sources against one, in quadratic time:
+
+| n | `Facts` | `Signs`, with each `{i}` against one set of every `~i` |
+|-|-|-|
+| 30,000 | 1.4 s | 0.4 s |
+| 100,000 | 16 s | 4.7 s |
+| 300,000 | 126 s | 46 s |
+
+Merging `Signs` the other way is as slow, and so is giving the manifest to `try_write`. This is close to bug 2, but there the merge was quick. If `Facts.conflicts_with` goes through the smaller of its two values, the merge at 300,000 takes 0.3 s. Nothing tells a user to write it that way, and the project's own `Signs` doesn't.
+
+### For the owner to decide
+README.md or NOTES.md allows each of these. I saw each happen, and it could hurt a user.
+
+6. **Should a reader be able to tell that a key was disputed?** Two workers wrote port 80 and port 443. The reader's threshold fired, and `freeze` gave 80 in one order and 443 in the other, with no sign of the conflict. Only the second writer hears of it.
+7. **May one bad write keep out all of a worker's others to that key?** A worker had one wrong checksum and 1,000 good ones under a key, and its merge brought in none. It can't take the bad write back, so every later merge of that key is refused too.
+8. **May kept writes grow without limit?** A worker that wrote its whole set of `Signs` after each of 10,000 new members used 1.9 GB, for a value of 10,000 Ints. A maximum of the user's own, with no `conflicts_with`, used 920 MB for 20 million rising writes to one key, since it didn't also say `never_conflicts`.
+9. **May the default `covers` make plain writes quadratic?** With a set whose join gives only `join`, 100,000 single members took 13 s to write, and 300,000 took 122 s. README.md warns of it under Costs, but it isn't among NOTES.md's three slow shapes.
+10. **Should crossed bounds be quick in two dimensions too?** README.md calls a merge's conflict quick for bounds that have crossed, "where the newest settles it". With a rectangle narrowed by 100,000 writes on each side, it took 21 ms. After as many more on the other axis, it took 39 s.
+
+Two pieces of README.md's advice don't work as written, though the compiler says so at once. `random_id` needs `import clock { random_id }`, which README.md doesn't mention. And samples can't be generated for a join that holds a `Union`, so a test written as README.md's is fails with `not-tested`.
