@@ -14,6 +14,7 @@
 8. However conflict-free writes are spread over maps with nothing frozen, merging them all into one, in any order, by any route and with any repeats, gives the same values and tickets as writing them there directly.
 9. A fallback never changes a value that its key already has, and an ignored one is never named in a conflict.
 10. After I freeze a key with a fallback, that key is frozen, and no other key has been changed or frozen.
+11. Using my own lawful join doesn't stop me proving and releasing claims that have nothing to do with the map.
 
 ## Other rules
 - A conflicting write is refused, and its key keeps its value. Only the writer hears of it.

@@ -175,6 +175,8 @@ The proofs are for `Max`, `Min`, `Agree` and `Union` of Int, and for one small j
 - **Routes.** Spread writes over new maps with nothing frozen, and merge those into one by any route, with any repeats and by either form of merge. That meets a conflict exactly when writing them all to one map would. Otherwise it gives each key the same value as that would.
 - **Joins.** `Max` keeps the larger value, `Min` the smaller and `Union` the members of both, and `Agree` conflicts exactly when two values differ. A union's `size`, `sorted` and `unordered` agree with its members. The default `covers` and `conflicts_with` are right for a join that keeps the larger number.
 
+Your program proves none of this again unless a claim of its own relies on it. It then proves what it relies on, for its own types. The claims about thresholds suppose `map.is_sound()`, which is proved of a new map and after every call. So if your function is passed a map and relies on those, give it `proved require map.is_sound()`, as test/importer_claims.sh does.
+
 ## What's only tested
 - That each write that a conflict names either contradicts a single other one, or is needed in its group. Also that they're named oldest first, and the failures' messages.
 - That a merge keeps just those of the giver's writes that add something, in their old order, and that both forms name the same sources.

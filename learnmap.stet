@@ -30,8 +30,11 @@ pub type LearningMap<K: Key + Owned + Copy, V: Join> {
     @freezes_same_keys(old self)
   }
 
-  // No threshold is left waiting when all of its goals are met.
-  claim @readers.is_sound(@values)
+  // No threshold is left waiting when all of its goals are met. This is claimed of `new` and each
+  // method, since any importer with a claim would have to prove one that was about the type itself.
+  claim every pub method {
+    if (old self).is_sound() { @is_sound() }
+  }
 
   // A key's kept writes account for all of its value, so a conflict has writes to name. A merge
   // claims this itself, since it needs the same of the giver.
@@ -109,7 +112,7 @@ NotFrozen is Shown {
 pub fn LearningMap.new(id: Int = 0) -> LearningMap<K, V> {
   claim every key: K { result.held(key) is none and not result.is_frozen(key) }
   claim every threshold: Threshold { result.stage(threshold) is :unused }
-  claim result.can_explain_values()
+  claim result.is_sound() and result.can_explain_values()
 
   LearningMap {
     values: Map(),
@@ -258,7 +261,7 @@ pub fn LearningMap.when_all(edit self, take goals: List<(K, Level<V>)>) -> Thres
 // Whether the threshold came from this map, as far as it can tell. It may mistake one from another
 // map that has the same id for its own.
 pub fn LearningMap.owns(self, threshold: Threshold) -> Bool {
-  claim result == (@stage(threshold) is not :unused)
+  claim if @is_sound() { result == (@stage(threshold) is not :unused) }
 
   @readers.has_issued(threshold)
 }
@@ -268,7 +271,7 @@ pub fn LearningMap.take_ticket(edit self, threshold: Threshold) -> Ticket<K, V>?
   require @owns(threshold)
 
   claim (result is not none) == ((old self).stage(threshold) is :ready(_))
-  claim if result is some(ticket) {
+  claim if (old self).is_sound() and result is some(ticket) {
     ticket.threshold == threshold and (old self).is_due(ticket) and @stage(threshold) is :taken
   }
 
@@ -282,16 +285,23 @@ pub fn LearningMap.take_ticket(edit self, threshold: Threshold) -> Ticket<K, V>?
 // Hands over every ticket that hasn't been taken, in the order that their thresholds were
 // registered.
 pub fn LearningMap.take_tickets(edit self) -> List<Ticket<K, V>> {
-  claim every threshold: Threshold {
-    if (old self).stage(threshold) is :ready(_) {
-      @stage(threshold) is :taken and any ticket in result { ticket.threshold == threshold }
-    } else {
-      identical(@stage(threshold), (old self).stage(threshold))
+  spec was_sound = (old self).is_sound()
+
+  claim if was_sound {
+    every threshold: Threshold {
+      if (old self).stage(threshold) is :ready(_) {
+        @stage(threshold) is :taken and any ticket in result { ticket.threshold == threshold }
+      } else {
+        identical(@stage(threshold), (old self).stage(threshold))
+      }
     }
   }
 
-  claim every ticket in result { (old self).is_due(ticket) }
-  claim result.all_distinct(ticket => ticket.threshold)
+  claim if was_sound {
+    every ticket in result { (old self).is_due(ticket) }
+  }
+
+  claim if was_sound { result.all_distinct(ticket => ticket.threshold) }
 
   @readers.take_tickets()
 }
@@ -458,6 +468,9 @@ pub spec fn LearningMap.has_kept(
   }
 }
 
+// What the claims about thresholds suppose. It's true of a new map, and every call keeps it true.
+pub spec fn LearningMap.is_sound(self) -> Bool { @readers.is_sound(@values) }
+
 pub type Stage<K, V> = thresholds.Stage<K, V>
 
 pub spec fn LearningMap.stage(self, threshold: Threshold) -> Stage<K, V> {
@@ -481,7 +494,7 @@ pub spec fn LearningMap.rules_out(self, goals: [(K, Level<V>)]) -> Bool {
 
 // Each threshold that was waiting has fired if its goals are now met, and the rest haven't moved.
 pub spec fn LearningMap.has_fired_what_is_met(self, before: LearningMap<K, V>) -> Bool {
-  every threshold: Threshold {
+  not before.is_sound() or every threshold: Threshold {
     identical(@stage(threshold), next_stage(before.stage(threshold), @values))
   }
 }
@@ -493,6 +506,7 @@ pub spec fn LearningMap.has_registered(
   goals: [(K, Level<V>)],
   before: LearningMap<K, V>,
 ) -> Bool {
+  if not before.is_sound() { return true }
   before.stage(threshold) is :unused
     and identical(@stage(threshold), stage_for(goals, @values))
     and every other: Threshold {

@@ -135,6 +135,7 @@ fn LearningMap.take_in(edit self, giver: LearningMap<K, V>, keys: [K]) {
 
   claim every key: K { has_grown(@held(key), before.held(key)) }
   claim @has_fired_what_is_met(before)
+  claim if before.is_sound() { @is_sound() }
 
   for at, key in keys {
     invariant every each: K { has_grown(@values.get(each), before.held(each)) }

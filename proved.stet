@@ -381,6 +381,8 @@ fn count_tickets<V: Join>(
   goals: List<(Int, Level<V>)>,
   calls: [Call<V>],
 ) -> Int {
+  proved require map.is_sound()
+
   // A ticket is never handed over twice, and never lost.
   claim result <= 1
   claim if every goal in goals { has_reached(map, goal.0, goal.1) } { result == 1 }
@@ -388,6 +390,7 @@ fn count_tickets<V: Join>(
   mine = map.when_all(goals)
   var count = 0
   for call in calls {
+    invariant map.is_sound()
     invariant match map.stage(mine) {
       :unused => false
       :waiting(wanted) => count == 0 and identical(wanted, goals)
@@ -407,10 +410,14 @@ fn gives_up_too_soon<V: Join>(
   mine: Threshold,
   calls: [Call<V>],
 ) -> Bool {
+  proved require map.is_sound()
+
   claim not result
 
   if map.status(mine) is not :unreachable { return false }
   for call in calls {
+    invariant map.is_sound()
+
     // A frozen key never changes, and a value that conflicts with a level still does as it grows.
     invariant map.stage(mine) is :waiting(goals) and map.rules_out(goals)
 
@@ -432,14 +439,27 @@ fn is_mistaken_for_own<V: Join>(
 
   var my_map = LearningMap<Int, V>.new(my_id), their_map = LearningMap<Int, V>.new(their_id)
   first = my_map.when_all([])
-  for call in my_calls { _ = hands_over(edit my_map, call, first) }
+  for call in my_calls {
+    invariant my_map.is_sound()
+
+    _ = hands_over(edit my_map, call, first)
+  }
+
   mine = my_map.when_all(goals)
-  for call in their_calls { _ = hands_over(edit their_map, call, mine) }
+  for call in their_calls {
+    invariant their_map.is_sound()
+
+    _ = hands_over(edit their_map, call, mine)
+  }
+
   their_map.owns(mine)
 }
 
 // Makes the call, and returns whether it handed over this threshold's ticket.
 fn hands_over<V: Join>(edit map: LearningMap<Int, V>, call: Call<V>, mine: Threshold) -> Bool {
+  proved require map.is_sound()
+
+  claim map.is_sound()
   claim match (old map).stage(mine) {
     :unused => not result
     :waiting(_) => {

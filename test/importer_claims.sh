@@ -67,12 +67,24 @@ fn settle<V: Join>(edit map: LearningMap<Int, V>, fallback: V) -> V? {
   map.freeze_with_fallback(2, fallback, "defaults").value
 }
 
+// A claim about thresholds asks for a sound map, and the caller shows that it has one.
+fn gets_ticket<V: Join>(edit map: LearningMap<Int, V>, value: V) -> Bool {
+  proved require map.is_sound()
+
+  claim result or (old map).is_frozen(3)
+
+  written = map.when(3, :written)
+  _ = map.try_write(3, value, "ann")
+  map.take_ticket(written) is not none
+}
+
 fn use_with<V: Join>(value: V) {
   var map = LearningMap<Int, V>.new()
   note(edit map, value)
   var pooled = LearningMap<Int, V>.new()
   pool(edit pooled, map, true)
   _ = settle(edit pooled, value)
+  _ = gets_ticket(edit pooled, value)
 }
 
 fn main() {
