@@ -4,6 +4,7 @@ import learnmap { Conflict, LearningMap, Level }
 import learnmap/joins { Agree, Join, Max, Union }
 
 const count = 1_000_000
+const file_count = 100_000
 
 fn check(is_right: Bool) {
   if not is_right { panic("wrong answer") }
@@ -166,6 +167,66 @@ fn conflict_between_crossed_bounds() {
   check(sources.receiver.size == count and sources.giver.size == count)
 }
 
+// A table that may not give one name two facts.
+data Facts { known: Map<Text, Text> }
+
+Facts is Join {
+  fn join(edit self, other: Facts) {
+    for name, fact in other.known { @known[name] = fact }
+  }
+
+  fn conflicts_with(self, other: Facts) -> Bool {
+    other.known.any((name, fact) => @known.get(name) is some(mine) and mine != fact)
+  }
+
+  fn covers(self, other: Facts) -> Bool {
+    other.known.all((name, fact) => @known.get(name) is some(mine) and mine == fact)
+  }
+}
+
+fn checksums(files: [Int], age: Str) -> Facts {
+  Facts { known: Map.of(files, n => ("file{n}", "{age}{n}")) }
+}
+
+fn signs(numbers: [Int]) -> Signs { Signs { seen: Set.of(numbers) } }
+
+fn written_by_workers<V: Join>(value_of: fn(Int) -> V) -> LearningMap<Int, V> {
+  var map = LearningMap<Int, V>.new()
+  for n in 0..file_count { map.write(0, value_of(n), "w{n}") }
+  map
+}
+
+fn check_refused<V: Join>(edit map: LearningMap<Int, V>, value: V, earlier: [Text]) {
+  start = Clock.monotonic()
+  _ = map.write(0, value, "manifest") catch Conflict(conflict) {
+    check_under_a_second("the write", start)
+    check(conflict.earlier == earlier)
+    return
+  }
+
+  panic("the write was accepted")
+}
+
+fn check_under_a_second(call: Str, start: MonotonicTime) {
+  time = Clock.monotonic() - start
+  Console.print("  just {call}: {time.ms()} ms")
+  if time >= 1s { panic("too slow") }
+}
+
+fn one_wrong_checksum() {
+  var map = written_by_workers(n => checksums([n], "old"))
+  var manifest = checksums(List.filled_by(file_count, n => n), "old")
+  manifest.known["file99999"] = "new99999"
+  check_refused(edit map, manifest, ["w99999"])
+}
+
+fn one_wrong_sign() {
+  var map = written_by_workers(n => signs([n]))
+  unseen = List.filled_by(file_count, n => file_count + n)
+  check_refused(edit map, signs(unseen + [-8]), ["w7"])
+  check(map.write(0, signs(unseen), "manifest"))
+}
+
 fn many_fallbacks<V: Join>(written: V, fallback: V) {
   var map = LearningMap<Int, V>.new()
   deadline = Clock.monotonic() + 10s
@@ -210,6 +271,8 @@ fn main() {
   timed("a conflict between long histories", () => conflict_between_long_histories(count, 2))
   timed("a conflict of many pairs", () => conflict_between_long_histories(10_000, 10_000))
   timed("a conflict between crossed bounds", conflict_between_crossed_bounds)
+  timed("a large write with one wrong checksum", one_wrong_checksum)
+  timed("a large write with one wrong sign", one_wrong_sign)
   timed("many fallbacks", () => many_fallbacks(Max(1), Max(2)))
   timed("the same by writes and freezes", () => many_writes_and_freezes(Max(1), Max(2)))
   timed("many fallbacks that are kept", () => many_fallbacks(Agree(1), Agree(2)))
