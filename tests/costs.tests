@@ -1,0 +1,81 @@
+// Naming a conflict's writes takes work in proportion to their total size, in any mix of large and
+// small ones. In a test, a limit on CPU time counts calls and loops, so any machine gets the same
+// result.
+
+import learnmap { LearningMap }
+import tasks
+import learnmap/joins { Join }
+
+const run_size = 3000
+
+// Sets that may not have both a number and its complement, and options of which one has to be left.
+// Its conflict test goes through the value that it's passed, as README.md advises.
+data Signs { seen: Set<Int>, options: u8 = 0b111 }
+
+Signs is Join {
+  fn join(edit self, other: Signs) {
+    @seen.add_all(other.seen)
+    @options &= other.options
+  }
+
+  fn conflicts_with(self, other: Signs) -> Bool {
+    other.seen.any(n => @seen.has(~n)) or (@options & other.options) == 0
+  }
+
+  fn covers(self, other: Signs) -> Bool {
+    @seen.has_all(other.seen) and (@options & ~other.options) == 0
+  }
+}
+
+// How many writes a run of numbers is split into.
+table Split | writes: Size {
+  whole     | 1
+  thirds    | 3
+  singly    | run_size
+}
+
+fn write_split(edit map: LearningMap<Int, Signs>, numbers: [Int], split: Split) {
+  for part in numbers.chunks(numbers.size.ceil_div(split.writes)) {
+    expect map.try_write(0, Signs { seen: Set.of(part) }, "{part[0]}") is :added
+  }
+}
+
+fn run(at: Int) -> List<Int> { List.filled_by(run_size, n => at * run_size + n) }
+
+// `size` is the total size of the writes on both sides.
+fn in_linear_time(size: Size, is_refused: concurrent fn() -> Bool) {
+  expect tasks.isolated(limits: tasks.Limits { cpu: :total(1us * size) }, is_refused)
+}
+
+// What a refused write contradicts.
+type Wrong = oldest | newest | everything | two_together
+
+test "a large write is refused in linear time" (splits: [Split; 3], is_wrong_at_start: Bool) {
+  var map = LearningMap<Int, Signs>.new(), written = List<Int>()
+  for at, split in splits {
+    write_split(edit map, run(at), split)
+    written.append(run(at))
+  }
+
+  for options in [u8(0b101), 0b110] { map.write(0, Signs { seen: Set(), options }, "options") }
+
+  wrong = each(Wrong.all)
+  opposed = match wrong {
+    :oldest => written[..1]
+    :newest => written.last_items(1)
+    :everything => written[..]
+    :two_together => written[..0]
+  }
+
+  complements = opposed.map(n => ~n)
+  unseen = run(splits.size)
+  refused = Signs {
+    seen: Set.of(if is_wrong_at_start { complements + unseen } else { unseen + complements }),
+    options: if wrong is :two_together { 0b011 } else { 0b111 },
+  }
+
+  in_linear_time(written.size + refused.seen.size, () => {
+    var copied = copy map
+    copied.try_write(0, refused, "large") is :conflict(_)
+  })
+}
