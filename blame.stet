@@ -1,4 +1,7 @@
 // Works out which earlier writes a conflict is with.
+//
+// A conflict test may go through all of the value that it's passed. So a value that's tested
+// against many writes is always the test's `self`, and never its argument.
 
 import ./joins { Join, joined }
 
@@ -10,7 +13,7 @@ pub data Write<V> { source: Text, value: V }
 pub fn writes_against<V: Join>(history: [Write<V>], refused: V) -> List<Write<V>> {
   claim if is_lawful<V>() { is_fair_blame(result, history, refused) }
 
-  direct = history.filter(write => write.value.conflicts_with(refused))
+  direct = history.filter(write => refused.conflicts_with(write.value))
   if direct.is_empty() { group_against(history, refused) } else { direct }
 }
 
@@ -163,7 +166,7 @@ pub spec fn is_fair_blame<V: Join>(named: [Write<V>], history: [Write<V>], refus
     and (every write in named { is_among(write, history) })
     and contradict(named, refused)
     and every write in history {
-      if write.value.conflicts_with(refused) { is_among(write, named) }
+      if refused.conflicts_with(write.value) { is_among(write, named) }
     }
 }
 

@@ -15,7 +15,8 @@ pub trait Join: Owned + Copy + Equal {
   join(edit self, other: Self)
 
   // Whether the two values can't both be true. No value may conflict with itself, so rule out one
-  // that can't be true with a `where`.
+  // that can't be true with a `where`. If your values can be large, go through the parts of `other`
+  // and look each up in this one, and never the other way round.
   conflicts_with(self, _other: Self) -> Bool uses nothing { false }
 
   // Whether this value already says all that `other` does. The default copies the value, so give a
