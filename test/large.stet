@@ -1,6 +1,6 @@
 // Runs large inputs through the map, in the shapes that a careless design makes quadratic.
 
-import learnmap { Conflict, LearningMap, Level }
+import learnmap { Conflict, LearningMap, Level, Refusal, Sources }
 import learnmap/joins { Agree, Join, Max, Union }
 
 const count = 1_000_000
@@ -207,6 +207,23 @@ fn check_refused<V: Join>(edit map: LearningMap<Int, V>, value: V, earlier: [Tex
   panic("the write was accepted")
 }
 
+fn check_merges_refused<V: Join>(
+  edit receiver: LearningMap<Int, V>,
+  giver: LearningMap<Int, V>,
+  sources: Sources,
+) {
+  refusals: List<Refusal<Int>> = [Refusal { key: 0, reason: :conflict(sources) }]
+  var start = Clock.monotonic()
+  report = receiver.merge(giver)
+  check_under_a_second("the merge", start)
+  check(report.gained == 0 and report.refusals == refusals)
+
+  start = Clock.monotonic()
+  outcome = receiver.merge_all_or_nothing(giver)
+  check_under_a_second("the all-or-nothing merge", start)
+  check(outcome == :refused(refusals))
+}
+
 fn check_under_a_second(call: Str, start: MonotonicTime) {
   time = Clock.monotonic() - start
   Console.print("  just {call}: {time.ms()} ms")
@@ -225,6 +242,24 @@ fn one_wrong_sign() {
   unseen = List.filled_by(file_count, n => file_count + n)
   check_refused(edit map, signs(unseen + [-8]), ["w7"])
   check(map.write(0, signs(unseen), "manifest"))
+}
+
+// The manifest contradicts every worker's write.
+fn all_wrong<V: Join>(manifest: V, value_of: fn(Int) -> V) {
+  var many = written_by_workers(value_of), one = LearningMap<Int, V>.new()
+  one.write(0, manifest, "manifest")
+  workers = List.filled_by(file_count, n => "w{n}")
+  check_refused(edit many, manifest, workers)
+  check_merges_refused(edit many, one, Sources { receiver: workers, giver: ["manifest"] })
+  check_merges_refused(edit one, many, Sources { receiver: ["manifest"], giver: workers })
+}
+
+fn all_wrong_checksums() {
+  all_wrong(checksums(List.filled_by(file_count, n => n), "new"), n => checksums([n], "old"))
+}
+
+fn all_wrong_signs() {
+  all_wrong(signs(List.filled_by(file_count, n => -n - 1)), n => signs([n]))
 }
 
 fn many_fallbacks<V: Join>(written: V, fallback: V) {
@@ -273,6 +308,8 @@ fn main() {
   timed("a conflict between crossed bounds", conflict_between_crossed_bounds)
   timed("a large write with one wrong checksum", one_wrong_checksum)
   timed("a large write with one wrong sign", one_wrong_sign)
+  timed("a large write with all checksums wrong", all_wrong_checksums)
+  timed("a large write with all signs wrong", all_wrong_signs)
   timed("many fallbacks", () => many_fallbacks(Max(1), Max(2)))
   timed("the same by writes and freezes", () => many_writes_and_freezes(Max(1), Max(2)))
   timed("many fallbacks that are kept", () => many_fallbacks(Agree(1), Agree(2)))
