@@ -2,7 +2,7 @@
 // small ones. In a test, a limit on CPU time counts calls and loops, so any machine gets the same
 // result.
 
-import learnmap { LearningMap }
+import learnmap { LearningMap, Refusal }
 import tasks
 import learnmap/joins { Join }
 
@@ -78,4 +78,34 @@ test "a large write is refused in linear time" (splits: [Split; 3], is_wrong_at_
     var copied = copy map
     copied.try_write(0, refused, "large") is :conflict(_)
   })
+}
+
+fn check_merges<V: Join>(ours: LearningMap<Int, V>, theirs: LearningMap<Int, V>, size: Size) {
+  (receiver, giver) = each((ours, theirs), (theirs, ours))
+  in_linear_time(size, () => {
+    var copied = copy receiver
+    copied.merge(giver).refusals is [Refusal { reason: :conflict(_), .. }]
+  })
+}
+
+// How each map writes one run of numbers, with opposite signs. Single writes on both sides would
+// each contradict a different one, which may be quadratic.
+data Dispute { ours: Split, theirs: Split } where ours is not :singly or theirs is not :singly
+
+test "a merge of large and small writes is refused in linear time" (
+  disputes: [Dispute; 3],
+  is_reversed: Bool,
+) {
+  var ours = LearningMap<Int, Signs>.new(), theirs = LearningMap<Int, Signs>.new()
+  for at, dispute in disputes {
+    complements = run(at).map(n => ~n)
+    write_split(edit ours, run(at), dispute.ours)
+    write_split(
+      edit theirs,
+      if is_reversed { complements.reversed() } else { complements },
+      dispute.theirs,
+    )
+  }
+
+  check_merges(ours, theirs, 2 * disputes.size * run_size)
 }
