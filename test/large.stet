@@ -262,6 +262,47 @@ fn all_wrong_signs() {
   all_wrong(signs(List.filled_by(file_count, n => -n - 1)), n => signs([n]))
 }
 
+data Rectangle { left: Int = -1, right: Int = 900_000, bottom: Int = -1, top: Int = 900_000 }
+
+Rectangle is Join {
+  fn join(edit self, other: Rectangle) {
+    self = Rectangle {
+      left: max(@left, other.left),
+      right: min(@right, other.right),
+      bottom: max(@bottom, other.bottom),
+      top: min(@top, other.top),
+    }
+  }
+
+  fn conflicts_with(self, other: Rectangle) -> Bool {
+    max(@left, other.left) > min(@right, other.right)
+      or max(@bottom, other.bottom) > min(@top, other.top)
+  }
+}
+
+// The newest write on each side settles just one of the two axes.
+fn conflict_between_crossed_rectangles() {
+  var rising = LearningMap<Int, Rectangle>.new(), falling = LearningMap<Int, Rectangle>.new()
+  for n in 0..100_000 {
+    rising.write(0, Rectangle { left: n }, "left{n}")
+    falling.write(0, Rectangle { right: 150_000 - n }, "right{n}")
+  }
+
+  for n in 0..100_000 {
+    rising.write(0, Rectangle { bottom: n }, "bottom{n}")
+    falling.write(0, Rectangle { top: 150_000 - n }, "top{n}")
+  }
+
+  sources = Sources {
+    receiver: crossed("left") + crossed("bottom"),
+    giver: crossed("right") + crossed("top"),
+  }
+
+  check_merges_refused(edit rising, falling, sources)
+}
+
+fn crossed(edge: Str) -> List<Text> { List.filled_by(49_998, n => "{edge}{50_002 + n}") }
+
 fn many_fallbacks<V: Join>(written: V, fallback: V) {
   var map = LearningMap<Int, V>.new()
   deadline = Clock.monotonic() + 10s
@@ -306,6 +347,7 @@ fn main() {
   timed("a conflict between long histories", () => conflict_between_long_histories(count, 2))
   timed("a conflict of many pairs", () => conflict_between_long_histories(10_000, 10_000))
   timed("a conflict between crossed bounds", conflict_between_crossed_bounds)
+  timed("a conflict between crossed rectangles", conflict_between_crossed_rectangles)
   timed("a large write with one wrong checksum", one_wrong_checksum)
   timed("a large write with one wrong sign", one_wrong_sign)
   timed("a large write with all checksums wrong", all_wrong_checksums)
