@@ -109,3 +109,63 @@ test "a merge of large and small writes is refused in linear time" (
 
   check_merges(ours, theirs, 2 * disputes.size * run_size)
 }
+
+const axes = 3
+
+data Bounds { lows: [Int; axes] = [-1; axes], highs: [Int; axes] = [2 * run_size; axes] }
+
+Bounds is Join {
+  fn join(edit self, other: Bounds) {
+    for axis in 0..axes {
+      @lows[axis] = max(@lows[axis], other.lows[axis])
+      @highs[axis] = min(@highs[axis], other.highs[axis])
+    }
+  }
+
+  fn conflicts_with(self, other: Bounds) -> Bool {
+    for axis in 0..axes {
+      if @highs[axis] < other.lows[axis] or other.highs[axis] < @lows[axis] { return true }
+    }
+
+    false
+  }
+}
+
+type Edge = low | high
+
+// The order in which a map narrows the axes.
+type Order = forward | backward | taking_turns
+
+fn narrowed(edges: [Edge], order: Order) -> LearningMap<Int, Bounds> {
+  var map = LearningMap<Int, Bounds>.new()
+  for at in 0..axes * run_size {
+    (axis, step) = match order {
+      :forward => (at / run_size, at % run_size)
+      :backward => (axes - 1 - at / run_size, at % run_size)
+      :taking_turns => (at % axes, at / axes)
+    }
+
+    var bounds = Bounds {}
+    match edges[axis] {
+      :low => bounds.lows[axis] = step
+      :high => bounds.highs[axis] = run_size + run_size / 2 - step
+    }
+
+    expect map.try_write(0, bounds, "{at}") is :added
+  }
+
+  map
+}
+
+test "a merge of bounds that cross on any axes is refused in linear time" (
+  our_edges: [Edge; axes],
+  their_edges: [Edge; axes],
+  orders: [Order; 2],
+) {
+  if our_edges == their_edges { return }
+  check_merges(
+    narrowed(our_edges, orders[0]),
+    narrowed(their_edges, orders[1]),
+    2 * axes * run_size,
+  )
+}
