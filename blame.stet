@@ -1,7 +1,7 @@
 // Works out which earlier writes a conflict is with.
 //
-// A conflict test may go through all of the value that it's passed. So a value that's tested
-// against many writes is always the test's `self`, and never its argument.
+// A conflict test may go through all of the value that it's passed. So to test one value against
+// many writes, pass it each of them, which costs their total size however large that value is.
 
 import ./joins { Join, joined }
 
@@ -45,8 +45,8 @@ fn pairs_between<V: Join>(ours: Side<V>, theirs: Side<V>) -> (List<Write<V>>, Li
 
   proof clashes_are_mutual<V>()
   their_suspects = suspects(theirs.writes, ours)
-  our_direct = opposed_by(suspects(ours.writes, theirs), their_suspects)
-  their_direct = opposed_by(their_suspects, our_direct)
+  (our_direct, opponents) = opposed_by(suspects(ours.writes, theirs), their_suspects, Set())
+  (their_direct, _) = opposed_by(their_suspects, our_direct, Set.of(opponents))
   (our_direct, their_direct)
 }
 
@@ -66,21 +66,59 @@ fn suspects<V: Join>(writes: [Write<V>], side: Side<V>) -> List<Write<V>> {
   writes.filter(write => side.value.conflicts_with(write.value))
 }
 
-fn opposed_by<V: Join>(writes: [Write<V>], others: [Write<V>]) -> List<Write<V>> {
-  claim every write in result {
-    is_among(write, writes) and any other in others { clash(write, other) }
+// Returns the writes that contradict one of the others, and the positions of the opponents that
+// showed it. It needn't look for one if a write's position is in `known_opposed`.
+//
+// One opponent often contradicts many writes, as a large value or the newest bound on an axis does.
+// So this tries those that it has found, and only then searches the others, newest first.
+fn opposed_by<V: Join>(
+  writes: [Write<V>],
+  others: [Write<V>],
+  known_opposed: Set<Size>,
+) -> (List<Write<V>>, List<Size>) {
+  spec can_trust = is_mergeable<V>() and are_opposed_at(known_opposed.keys(), writes, others)
+
+  claim every write in result.0 { is_among(write, writes) }
+  claim if can_trust {
+    are_opposed_at(result.1, others, result.0)
+      and every write in result.0 { is_opposed(write, others) }
   }
 
   claim every write in writes {
-    every other in others {
-      if clash(write, other) { is_among(write, result) }
-    }
+    if is_opposed(write, others) { is_among(write, result.0) }
   }
 
-  // The newest is tried first. Where each write outdoes the last, as a bound does, that's enough.
-  writes.filter(write => {
-    others.find_last_where(other => write.value.conflicts_with(other.value)) is not none
-  })
+  proof clashes_are_mutual<V>()
+  var opposed = List<Write<V>>(), opponents = List<Size>()
+  for at, write in writes {
+    invariant every each in opposed { is_among(each, writes) }
+    invariant every each in opponents { each < others.size }
+    invariant if can_trust {
+      are_opposed_at(opponents, others, opposed)
+        and every each in opposed { is_opposed(each, others) }
+    }
+
+    invariant every each in writes[..at] {
+      if is_opposed(each, others) { is_among(each, opposed) }
+    }
+
+    needs_search = not known_opposed.has(at)
+      and opponents.find_last_where(each => others[each].contradicts(write)) is none
+    if needs_search {
+      found = others.find_last_where(other => write.contradicts(other)) else continue
+      opponents.push(found)
+    }
+
+    opposed.push(write)
+  }
+
+  (opposed, opponents)
+}
+
+fn Write.contradicts<V: Join>(self, other: Write<V>) -> Bool {
+  claim result == clash(self, other)
+
+  @value.conflicts_with(other.value)
 }
 
 // Each write in our group is needed against all of theirs, so it's still needed against fewer.
@@ -202,6 +240,14 @@ spec fn has_every_pair<V: Join>(
 spec fn clash<V: Join>(write: Write<V>, other: Write<V>) -> Bool {
   opaque  // Some proofs get stuck if they look inside a user's join.
   write.value.conflicts_with(other.value)
+}
+
+spec fn is_opposed<V: Join>(write: Write<V>, others: [Write<V>]) -> Bool {
+  any other in others { clash(write, other) }
+}
+
+spec fn are_opposed_at<V: Join>(positions: [Size], writes: [Write<V>], others: [Write<V>]) -> Bool {
+  every at in positions { at < writes.size and is_opposed(writes[at], others) }
 }
 
 spec fn can_compare<V: Join>(ours: Side<V>, theirs: Side<V>) -> Bool {

@@ -172,6 +172,11 @@ data Facts { known: Map<Text, Text> }
 
 Facts is Join {
   fn join(edit self, other: Facts) {
+    // The map's claims are proved for this file's joins too, and need to know what the loop does.
+    claim every each: Text {
+      @known.get(each) == (other.known.get(each) else (old @known).get(each))
+    }
+
     for name, fact in other.known { @known[name] = fact }
   }
 
