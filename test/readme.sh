@@ -3,6 +3,7 @@
 set -eu
 
 package=$PWD
+readme=$package/README.md
 scratch=$(mktemp -d)
 trap 'rm -rf "$scratch"' EXIT
 cd "$scratch"
@@ -12,12 +13,15 @@ stet add "$package" local/learnmap
 
 # Prints one of the README's fenced blocks, counting from 1.
 block() {
-  awk -v wanted="$1" '/^```/ { fences++; next } fences == 2 * wanted - 1' "$package/README.md"
+  awk -v wanted="$1" '/^```/ { fences++; next } fences == 2 * wanted - 1' "$readme"
 }
+
+blocks=$(seq "$(grep -c '^```.' "$readme")")
+stet_blocks=$(grep '^```.' "$readme" | grep -n stet | cut -d: -f1)
 
 # Prints the first block that has this text.
 block_with() {
-  for number in $(seq "$(grep -c '^```.' "$package/README.md")"); do
+  for number in $blocks; do
     if block "$number" | grep -qF "$1"; then block "$number"; return; fi
   done
 
@@ -25,31 +29,36 @@ block_with() {
   return 1
 }
 
+# The prose only suggests a call that's the package's own, or that an example shows at work.
+for name in $(grep -o '`[^`]*`' "$readme" | grep -oE '[:a-z_]+\(' | grep -v '^:' | sort -u); do
+  grep -qE "^pub .*fn .*\b${name%?}\b" "$package"/*.stet || block_with "$name" > /dev/null
+done
+
+# Each example is a program that prints the block after it, or else has a test that passes.
+for example in $stet_blocks; do
+  if block "$example" | grep -q '^fn main'; then
+    block "$example" > src/main.stet
+    printed=$(stet run src/main.stet)
+    test "$printed" = "$(block $((example + 1)))"
+  else
+    block "$example" > src/example.stet
+    stet test > verdict.txt 2>&1 || { cat verdict.txt; exit 1; }
+    grep -q '^Tested  *1 test passed' verdict.txt
+  fi
+done
+
 block_with 'random_id(' > src/main.stet
 stet build
 tmp/main
 
-# The test of a join that holds a union passes, and then catches one that replaces its union.
-block_with 'numbers: Union<Int>' > src/example.stet
-stet test > verdict.txt 2>&1 || { cat verdict.txt; exit 1; }
-grep -q '^Tested  *1 test passed' verdict.txt
-block_with 'numbers: Union<Int>' |
-  sed 's/@numbers.join(other.numbers)/@numbers = other.numbers/' > src/example.stet
+# The test of a join that holds a union catches one that replaces its union.
+block_with 'numbers: Union<Int>' > union.txt
+sed 's/@numbers.join(other.numbers)/@numbers = other.numbers/' union.txt > src/example.stet
 if stet test > verdict.txt 2>&1; then exit 1; fi
 grep -q BrokenLaw verdict.txt
-rm src/example.stet
 
-block 1 > src/main.stet
-test "$(stet run src/main.stet)" = "$(block 2)"
-
-block 4 > src/main.stet
-test "$(stet run src/main.stet)" = "$(block 5)"
-
-block 6 > src/main.stet
-test "$(stet run src/main.stet)" = "$(block 7)"
-
-block 3 > src/options.stet
-cat > src/options.tests <<'END'
+block_with 'data Options' > src/example.stet
+cat > src/example.tests <<'END'
 import sim
 import tasks
 
