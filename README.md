@@ -44,7 +44,22 @@ the write to port by bob conflicts with what ann wrote
 | `get(key)` | Lends a frozen key's value. It fails with `NotFrozen` for any other key. |
 | `freeze_all()`, `entries()` | Freezes every key, and then lists the entries by key. Use `unordered()` if the keys can't be sorted. |
 
-**If you have several maps, give each its own id,** such as a constant or `random_id(Int.max_value())`. Maps with the same id can't tell their thresholds apart, so asking the wrong one may take a ticket that its own reader then never gets. A copy of a map has the same id, and its own ticket for each threshold that it was copied with. So two copies can't tell apart the thresholds that each registers afterward.
+**If you have several maps, give each its own id,** such as a constant, or a random one as below. Maps with the same id can't tell their thresholds apart, so asking the wrong one may take a ticket that its own reader then never gets. A copy of a map has the same id, and its own ticket for each threshold that it was copied with. So two copies can't tell apart the thresholds that each registers afterward.
+
+```stet
+import clock { random_id }
+import local/learnmap { LearningMap }
+import local/learnmap/joins { Max }
+
+fn main() {
+  var scores = LearningMap<Text, Max<Int>>.new(id: random_id(Int.max_value()))
+  has_score = scores.when("ann", :written)
+  Console.print("{scores.status(has_score)}")
+}
+```
+```text
+waiting
+```
 
 The map is a plain value that never waits. Tasks can share one through a `shared port`, as in tests/workers.tests.
 
@@ -64,6 +79,25 @@ Options is Join {
 }
 
 test "Options obeys the laws of a join" (samples: [Options; 4]) { laws.check(samples) }
+```
+A `Union` can't be generated, since its field is private. So if your join holds one, have lists generated, and make the samples from those.
+
+```stet
+import local/learnmap/joins { Join, Union }
+import local/learnmap/laws
+
+data Seen { numbers: Union<Int> }
+
+Seen is Join {
+  never_conflicts = true
+
+  fn join(edit self, other: Seen) { @numbers.join(other.numbers) }
+  fn covers(self, other: Seen) -> Bool { @numbers.covers(other.numbers) }
+}
+
+test "Seen obeys the laws of a join" (lists: [List<Int>; 4]) {
+  laws.check(lists.map(numbers => Seen { numbers: Union(numbers) }))
+}
 ```
 demo/main.stet is a whole program with a join of its own, in which friends settle on a time to meet.
 
