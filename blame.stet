@@ -45,8 +45,8 @@ fn pairs_between<V: Join>(ours: Side<V>, theirs: Side<V>) -> (List<Write<V>>, Li
 
   proof clashes_are_mutual<V>()
   their_suspects = suspects(theirs.writes, ours)
-  (our_direct, opponents) = opposed_by(suspects(ours.writes, theirs), their_suspects, Set())
-  (their_direct, _) = opposed_by(their_suspects, our_direct, Set.of(opponents))
+  our_direct = opposed_by(suspects(ours.writes, theirs), their_suspects)
+  their_direct = opposed_by(their_suspects, our_direct)
   (our_direct, their_direct)
 }
 
@@ -66,56 +66,67 @@ fn suspects<V: Join>(writes: [Write<V>], side: Side<V>) -> List<Write<V>> {
   writes.filter(write => side.value.conflicts_with(write.value))
 }
 
-// Returns the writes that contradict one of the others, and the positions of the opponents that
-// showed it. It needn't look for one if a write's position is in `known_opposed`.
-//
 // One opponent often contradicts many writes, as a large value or the newest bound on an axis does.
 // So this tries those that it has found, and only then searches the others, newest first.
-fn opposed_by<V: Join>(
-  writes: [Write<V>],
-  others: [Write<V>],
-  known_opposed: Set<Size>,
-) -> (List<Write<V>>, List<Size>) {
-  spec can_trust = is_mergeable<V>() and are_opposed_at(known_opposed.keys(), writes, others)
-
-  claim every write in result.0 { is_among(write, writes) }
-  claim if can_trust {
-    are_opposed_at(result.1, others, result.0)
-      and every write in result.0 { is_opposed(write, others) }
+fn opposed_by<V: Join>(writes: [Write<V>], others: [Write<V>]) -> List<Write<V>> {
+  claim every write in result { is_among(write, writes) }
+  claim if is_mergeable<V>() {
+    every write in result { is_opposed(write, others) }
   }
 
   claim every write in writes {
-    if is_opposed(write, others) { is_among(write, result.0) }
+    if is_opposed(write, others) { is_among(write, result) }
   }
 
   proof clashes_are_mutual<V>()
-  var opposed = List<Write<V>>(), opponents = List<Size>()
+  var opposed = List<Write<V>>(), opponents = Opponents<V> {}
   for at, write in writes {
     invariant every each in opposed { is_among(each, writes) }
-    invariant every each in opponents { each < others.size }
-    invariant if can_trust {
-      are_opposed_at(opponents, others, opposed)
-        and every each in opposed { is_opposed(each, others) }
+    invariant if is_mergeable<V>() {
+      every each in opposed { is_opposed(each, others) }
     }
 
     invariant every each in writes[..at] {
       if is_opposed(each, others) { is_among(each, opposed) }
     }
 
-    needs_search = not known_opposed.has(at)
-      and opponents.find_last_where(each => others[each].contradicts(write)) is none
-    if needs_search {
+    if not opponents.oppose(write, others) {
       found = others.find_last_where(other => write.contradicts(other)) else continue
-      opponents.push(found)
+      opponents.add(found, others)
     }
 
     opposed.push(write)
   }
 
-  (opposed, opponents)
+  opposed
 }
 
-fn Write.contradicts<V: Join>(self, other: Write<V>) -> Bool {
+// Some of the other side's writes, and their join. Testing that first saves trying them all for a
+// write that needs a new opponent.
+type Opponents<V> { positions: List<Size> = [], together: V? = none }
+
+fn Opponents.oppose<V: Join>(self, write: Write<V>, others: [Write<V>]) -> Bool {
+  claim if result {
+    any other in others { clash(other, write) }
+  }
+
+  @together is some(value)
+    and value.conflicts_with(write.value)
+    and @positions.find_last_where(at => others[at].contradicts(write)) is not none
+}
+
+fn Opponents.add<V: Join>(edit self, at: Size, others: [Write<V>]) {
+  @positions.push(at)
+  if edit @together is some(value) {
+    // One side's writes only conflict if their join breaks the laws.
+    if not value.conflicts_with(others[at].value) { value.join(others[at].value) }
+  } else {
+    @together = others[at].value
+  }
+}
+
+// A search that calls this takes twice as long if it isn't inlined.
+inline fn Write.contradicts<V: Join>(self, other: Write<V>) -> Bool {
   claim result == clash(self, other)
 
   @value.conflicts_with(other.value)
@@ -244,10 +255,6 @@ spec fn clash<V: Join>(write: Write<V>, other: Write<V>) -> Bool {
 
 spec fn is_opposed<V: Join>(write: Write<V>, others: [Write<V>]) -> Bool {
   any other in others { clash(write, other) }
-}
-
-spec fn are_opposed_at<V: Join>(positions: [Size], writes: [Write<V>], others: [Write<V>]) -> Bool {
-  every at in positions { at < writes.size and is_opposed(writes[at], others) }
 }
 
 spec fn can_compare<V: Join>(ours: Side<V>, theirs: Side<V>) -> Bool {
