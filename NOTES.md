@@ -1,7 +1,7 @@
 # Notes
 
 ## Open questions about the spec
-- **Should a fallback fill a key that's already frozen with no value?** The ticket gives the fallback to any key with no value, but that would break rules 4 and 5: a reader may already have seen the key empty, or been told that its threshold is unreachable. So the key stays empty, and the call gives no value and says that the fallback wasn't used. Fallbacks therefore have to come before `freeze_all`.
+None.
 
 ## Rules that must always hold
 1. The same conflict-free writes give me the same map, in any order and with any repeats.
@@ -28,7 +28,9 @@
 - A ticket doesn't say which write or merge fired it, or what the values were.
 - The caller chooses a map's id, and may leave it out.
 - A `Threshold` only means something to the map that returned it, or to a later copy of that map. Any other map panics on it, unless that map has the same id and has registered as many thresholds.
-- Three shapes may take quadratic time: many thresholds on one key, calling `status` after each write for a threshold on many keys, and a conflict that takes many writes together.
+- A key's kept writes may grow without limit.
+- A conflict may take time in proportion to the total size of the key's kept writes and the refused one. That's only promised of a join whose conflict test goes through the value that it's passed.
+- These shapes may take quadratic time: many thresholds on one key, calling `status` after each write for a threshold on many keys, a conflict that takes many writes together, many conflicts on one key, merging a growing key after each write, and writes to a large value whose join has no covering test of its own.
 - If a user's join breaks the laws, a merge may panic, and so may a conflict when it looks for the writes to name. If its `find_missing` reports a part that isn't missing, a threshold may fire late or never.
 
 ### Merging
@@ -39,10 +41,11 @@
 - When a key gains, the giver's kept writes arrive then, in their old order, so they're newer than all of the receiver's. One that adds nothing when it arrives isn't kept.
 - Thresholds see a merge as one step, so none fires on a state in which only some of its keys have arrived.
 - A merge without conflicts takes about as long as making the giver's writes directly, however many other keys the receiver has.
-- A merge's conflict may be as slow as README.md says. It's quadratic when many writes to one key each contradict a different write on the other side.
+- A merge's conflict is quick when many writes contradict one large one, or when bounds cross on one axis or several. It may be quadratic when many writes to one key each contradict a different write on the other side, or only several together.
 
 ### Fallbacks
 - A fallback is used only if its key has no value and isn't frozen yet. An empty union that was written is a value.
+- A key that's already frozen with no value stays empty. The call gives no value, and says that its fallback wasn't used.
 - Otherwise it's ignored: it isn't combined, kept or checked for a conflict.
 - I'm told the key's exact value, and whether this call used its fallback. So a repeat, with any fallback, gives the same value and says that it wasn't used.
 - A fallback that's used counts as a write by its source, in all of the rules above. It fires thresholds, is named in conflicts and travels in merges, though its freeze doesn't.

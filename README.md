@@ -99,6 +99,31 @@ test "Seen obeys the laws of a join" (lists: [List<Int>; 4]) {
   laws.check(lists.map(numbers => Seen { numbers: Union(numbers) }))
 }
 ```
+**If your values can be large, have `conflicts_with` go through `other`,** and look each part up in its own value, whichever is larger. Do the same in `join` and `covers`. The map relies on that to keep a conflict quick.
+
+```stet
+import local/learnmap/joins { Join }
+import local/learnmap/laws
+
+// A table that may not give one name two facts.
+data Facts { known: Map<Text, Text> }
+
+Facts is Join {
+  fn join(edit self, other: Facts) {
+    for name, fact in other.known { @known[name] = fact }
+  }
+
+  fn conflicts_with(self, other: Facts) -> Bool {
+    other.known.any((name, fact) => @known.get(name) is some(mine) and mine != fact)
+  }
+
+  fn covers(self, other: Facts) -> Bool {
+    other.known.all((name, fact) => @known.get(name) is some(mine) and mine == fact)
+  }
+}
+
+test "Facts obeys the laws of a join" (samples: [Facts; 4]) { laws.check(samples) }
+```
 demo/main.stet is a whole program with a join of its own, in which friends settle on a time to meet.
 
 ## Merging
@@ -182,15 +207,17 @@ retries is 3, by default
 ## Costs
 A write that adds something tests each threshold that's waiting on its own key, and no others. A key keeps the writes that added to it, for conflicts to name, unless its join says `never_conflicts`, as `Max`, `Min` and `Union` do. Two million writes to a million keys, each with a threshold, take about a second. But thresholds on the same key multiply with its writes: 10,000 of each take a quarter of a second.
 
-An `:at_least` threshold on a `Union` carries on from the member that it last found missing. So waiting for a million members, written singly, takes well under a second, whatever else the key holds. A `:passes` test, and the `covers` of a join of your own, start again on each write, so a slow one multiplies with the writes. If your values are large, give your join its own `covers` and `find_missing`, as `Union` does.
+An `:at_least` threshold on a `Union` carries on from the member that it last found missing. So waiting for a million members, written singly, takes well under a second, whatever else the key holds. A `:passes` test, and the `covers` of a join of your own, start again on each write, so a slow one multiplies with the writes. If your values are large, give your join its own `covers` and `find_missing`, as `Union` does. The default `covers` copies the key's value on every write, so it makes even plain writes quadratic.
 
 `status` goes through all of a waiting threshold's goals, so after each write call `take_ticket`, which doesn't. Asking for the status of a threshold on 40,000 keys after each of their writes takes about 3 seconds.
 
-A conflict goes through all of its key's kept writes, and copies those that it names. If none contradicts the refused write alone, it goes through them again for each one that it names. A conflict that takes 10,000 writes together costs about a second, and one that takes 40,000 about 15.
+The costs of conflicts suppose a `conflicts_with` that goes through `other`, as under Joins. One that goes through its own value can make any of them quadratic.
 
-A merge without conflicts goes through the giver's keys, and the kept writes of those that gain, but not through the receiver's other keys. Merging a million keys takes 0.1 to 0.4 seconds, which is up to about twice as long as writing them. Merging 10,000 maps of ten keys into a map of a million takes a few hundredths of a second in all. A repeated merge still looks at each of the giver's keys, but keeps nothing more.
+A conflict takes time in proportion to the total size of its key's kept writes and the refused one, and copies those that it names. Refusing a table of 100,000 entries, against as many single writes, takes a few hundredths of a second at most. But each conflict pays that again, so many on one key multiply with its writes. If no write contradicts the refused one alone, it goes through them all again for each one that it names. A conflict that takes 10,000 writes together costs about a second, and one that takes 40,000 about 15.
 
-A merge's conflict goes through both sides' kept writes for that key, which takes about a tenth of a second for a million each. Those that contradict the other side's whole value are then tried in pairs, newest first. That's quick for bounds that have crossed, where the newest settles it. But if each contradicts a different write, they multiply: 10,000 such pairs take a fifth of a second, and 100,000 about a minute. If it needs a group, that costs as a write's does, on each side.
+A merge without conflicts goes through the giver's keys, and the kept writes of those that gain, but not through the receiver's other keys. Merging a million keys takes 0.1 to 0.4 seconds, which is up to about twice as long as writing them. Merging 10,000 maps of ten keys into a map of a million takes a few hundredths of a second in all. A repeated merge still looks at each of the giver's keys, but keeps nothing more. So merging a growing key after each of its writes is quadratic.
+
+A merge's conflict goes through both sides' kept writes for that key, which takes about a tenth of a second for a million each. Each write that contradicts the other side's whole value then needs an opponent there, and it tries those that earlier writes found before it searches, newest first, for another. So it's quick if a few searches are enough, as they are against one large write, or for bounds that have crossed on several axes. Those take a few hundredths of a second for 100,000 writes. But each search may cost the total size of the other side's writes. So it's still quadratic if many writes each contradict a different one, or only contradict several together: 10,000 pairs take a fifth of a second, and 100,000 up to a minute. If it needs a group, that costs as a write's does, on each side.
 
 `freeze_with_fallback` costs about as much as a write and a freeze. A million calls take 0.2 to 0.5 seconds.
 
@@ -209,7 +236,7 @@ The proofs are for `Max`, `Min`, `Agree` and `Union` of Int, and for one small j
 - **Routes.** Spread writes over new maps with nothing frozen, and merge those into one by any route, with any repeats and by either form of merge. That meets a conflict exactly when writing them all to one map would. Otherwise it gives each key the same value as that would.
 - **Joins.** `Max` keeps the larger value, `Min` the smaller and `Union` the members of both, and `Agree` conflicts exactly when two values differ. A union's `size`, `sorted` and `unordered` agree with its members. The default `covers` and `conflicts_with` are right for a join that keeps the larger number.
 
-Your program proves none of this again unless a claim of its own relies on it. It then proves what it relies on, for its own types. The claims about thresholds suppose `map.is_sound()`, which is proved of a new map and after every call. So if your function is passed a map and relies on those, give it `proved require map.is_sound()`, as test/importer_claims.sh does.
+Your program proves none of this again unless a claim of its own relies on it. It then proves what it relies on, for its own types. The claims about thresholds suppose `map.is_sound()`, which is proved of a new map and after every call. So if your function is passed a map and relies on those, give it `proved require map.is_sound()`, as test/importer_claims.sh does. If your `join` has a loop, the prover may also ask for a claim on what that does, like the one on `Facts.join` in test/large.stet.
 
 ## What's only tested
 - That each write that a conflict names either contradicts a single other one, or is needed in its group. Also that they're named oldest first, and the failures' messages.
@@ -219,7 +246,8 @@ Your program proves none of this again unless a claim of its own relies on it. I
 - Other types, such as text and floats, and other joins, such as this page's `Options`.
 - That proper use doesn't panic, as the search for a conflict's writes would if it found none.
 - Sharing a map between tasks, by simulation.
-- The costs. test/large.stet runs the large cases above and prints their times, apart from those of `status`, of a large group of writes and of 100,000 pairs, which were timed by hand. Only those of a large union among other members, of many small merges and of a million fallbacks have a limit.
+- That a program needn't prove the map's claims unless it relies on them.
+- The costs. test/large.stet runs the large cases above and prints their times, apart from those of `status`, of a large group of writes and of 100,000 pairs, which were timed by hand. Only those of a large union among other members, of many small merges, of a million fallbacks, of conflicts with a large write and of crossed rectangles have a limit. tests/costs.tests limits the work of conflicts in other mixes of large and small writes, and of bounds on three axes.
 
 ## What's checked at run time
 A NaN in a `Max`, `Min` or `Agree` panics, and so does passing `take_ticket` or `status` a threshold that the map doesn't own. A merge panics if one of the giver's writes conflicts with a key when their whole value didn't, which a lawful join rules out. Nothing else checks a join of your own unless you call `laws.check`, which tries up to three of your samples at a time.

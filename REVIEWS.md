@@ -1,4 +1,5 @@
 # Reviews
+Bugs 1 to 3, question 10 and the two pieces of advice below have been fixed. The owner settled questions 1 to 9 as the package stands.
 
 ## 2027-01-08, of 5329c23
 I tried the package from programs that import it, and found two bugs. Neither is a wrong answer.
