@@ -416,8 +416,6 @@ fn gives_up_too_soon<V: Join>(
 
   if map.status(mine) is not :unreachable { return false }
   for call in calls {
-    invariant map.is_sound()
-
     // A frozen key never changes, and a value that conflicts with a level still does as it grows.
     invariant map.stage(mine) is :waiting(goals) and map.rules_out(goals)
 
@@ -446,11 +444,7 @@ fn is_mistaken_for_own<V: Join>(
   }
 
   mine = my_map.when_all(goals)
-  for call in their_calls {
-    invariant their_map.is_sound()
-
-    _ = hands_over(edit their_map, call, mine)
-  }
+  for call in their_calls { _ = hands_over(edit their_map, call, mine) }
 
   their_map.owns(mine)
 }
