@@ -1,4 +1,4 @@
-import ./helpers { Options, conflict_together }
+import ./helpers { Options, check_named_between, common_bits }
 
 fn numbered(masks: [u8]) -> List<Write<Options>> {
   var writes = List<Write<Options>>()
@@ -38,13 +38,12 @@ test "the same holds for long histories" (ruled_out: List<u8>, wanted: u8) {
 
 fn check_blame(masks: [u8], bits: u8) {
   history = numbered(masks)
-  refused = Options { bits }
-  if conflict_together(history.map(write => write.value), Options { bits: 0xff }) { return }
-  if not conflict_together(history.map(write => write.value), refused) { return }
+  held = common_bits(history)
+  if held == 0 or (held & bits) != 0 { return }
 
-  named = writes_against(history, refused)
+  named = writes_against(history, Options { bits })
   expect named == history.filter(write => named.has(write))
-  expect conflict_together(named.map(write => write.value), refused)
+  expect (common_bits(named) & bits) == 0
 
   direct = history.filter(write => (write.value.bits & bits) == 0)
   if not direct.is_empty() {
@@ -54,14 +53,8 @@ fn check_blame(masks: [u8], bits: u8) {
 
   for spared in named {
     rest = named.filter(write => write != spared)
-    expect not conflict_together(rest.map(write => write.value), refused)
+    expect (common_bits(rest) & bits) != 0
   }
-}
-
-fn common_bits(writes: [Write<Options>]) -> u8 {
-  var bits: u8 = 0xff
-  for write in writes { bits &= write.value.bits }
-  bits
 }
 
 test "between two histories, every contradicting pair is named, or else a group with no bystander" {
@@ -100,15 +93,5 @@ fn check_blame_between(our_masks: [u8], their_masks: [u8]) {
 
   expect our_named == ours.filter(write => our_named.has(write))
   expect their_named == theirs.filter(write => their_named.has(write))
-
-  our_direct = ours.filter(write => theirs.any(other => common_bits([write, other]) == 0))
-  their_direct = theirs.filter(write => ours.any(other => common_bits([write, other]) == 0))
-  if not our_direct.is_empty() {
-    expect our_named == our_direct and their_named == their_direct
-    return
-  }
-
-  group = our_named + their_named
-  expect common_bits(group) == 0
-  for at in 0..group.size { expect common_bits(group[..at] + group[at + 1..]) != 0 }
+  check_named_between(our_named, their_named, ours, theirs)
 }

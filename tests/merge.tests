@@ -4,14 +4,7 @@ import learnmap { Conflict, LearningMap, MergeReport, NotFrozen, Refusal, Source
 import sim
 import tasks
 import learnmap/joins { Agree, Join, Max, Union }
-
-// The options that are still possible, one to a bit.
-data Options { bits: u8 } where bits != 0
-
-Options is Join {
-  fn join(edit self, other: Options) { @bits &= other.bits }
-  fn conflicts_with(self, other: Options) -> Bool { (@bits & other.bits) == 0 }
-}
+import /helpers { Options }
 
 fn options(numbers: [Int]) -> Options {
   var bits: u8 = 0

@@ -1,19 +1,11 @@
 // Compares the map with a model that's written from the spec's words. The model keeps a log of the
 // writes that it accepted, and works everything out again from that at each step.
 
-import learnmap { LearningMap, Level, Refusal, Sources, Threshold }
-import learnmap/joins { Join }
+import learnmap { LearningMap, Level, Refusal, Sources, Threshold, Write }
+import /helpers { Options, check_named_between, common_bits }
 
 type Place = left | middle | right
 type Bits = u8 where 1 <= it <= 15
-
-// The options that are still possible, one to a bit. This both grows and conflicts.
-data Options { bits: u8 } where bits != 0
-
-Options is Join {
-  fn join(edit self, other: Options) { @bits &= other.bits }
-  fn conflicts_with(self, other: Options) -> Bool { (@bits & other.bits) == 0 }
-}
 
 // `exactly` is a test that can stop passing, which a reader isn't meant to use, but could.
 type Wish = anything | within(Bits) | exactly(Bits)
@@ -105,13 +97,11 @@ fn write(edit map: Subject, edit model: Model, place: Place, bits: u8) {
     :added => expect after != 0 and before != after and not model.frozen.has(place)
     :already_known => expect before == after
     :conflict(earlier) => {
-      var common = bits
       for named in earlier {
         expect model.log.has(Entry { place, bits: named.value.bits, source: named.source })
-        common &= named.value.bits
       }
 
-      expect after == 0 and common == 0
+      expect after == 0 and (common_bits(earlier) & bits) == 0
       expect model.direct_conflicts(place, bits)
         .all(entry => { earlier.any(named => named.source == entry.source) })
       return
@@ -242,10 +232,8 @@ type Form = ordinary | all_or_nothing
 
 type TeamStep = alone(Worker, Step) | rule_out(Worker, Place, u8) | merge(Worker, Worker, Form)
 
-fn common_bits(entries: [Entry]) -> u8 {
-  var bits: u8 = 0xff
-  for entry in entries { bits &= entry.bits }
-  bits
+fn as_writes(entries: [Entry]) -> List<Write<Options>> {
+  entries.map(entry => Write<Options> { source: entry.source, value: Options { bits: entry.bits } })
 }
 
 fn check_sources(sources: Sources, ours: [Entry], theirs: [Entry]) {
@@ -253,17 +241,12 @@ fn check_sources(sources: Sources, ours: [Entry], theirs: [Entry]) {
   their_named = theirs.filter(entry => sources.giver.has(entry.source))
   expect sources.receiver == our_named.map(entry => entry.source)
   expect sources.giver == their_named.map(entry => entry.source)
-
-  our_direct = ours.filter(entry => theirs.any(other => (entry.bits & other.bits) == 0))
-  their_direct = theirs.filter(entry => ours.any(other => (entry.bits & other.bits) == 0))
-  if not our_direct.is_empty() {
-    expect our_named == our_direct and their_named == their_direct
-    return
-  }
-
-  group = our_named + their_named
-  expect common_bits(group) == 0
-  for at in 0..group.size { expect common_bits(group[..at] + group[at + 1..]) != 0 }
+  check_named_between(
+    as_writes(our_named),
+    as_writes(their_named),
+    as_writes(ours),
+    as_writes(theirs),
+  )
 }
 
 fn merge(edit map: Subject, edit model: Model, giver: Subject, given: Model, form: Form) {
@@ -320,8 +303,7 @@ fn compare_kept(map: Subject, model: Model) {
       continue
     }
 
-    expect named.map(each => Entry { place, bits: each.value.bits, source: each.source })
-      == model.kept(place)
+    expect named == as_writes(model.kept(place))
   }
 }
 
