@@ -37,3 +37,18 @@ pub fn check_named_between(
   expect common_bits(group) == 0
   for at in 0..group.size { expect common_bits(group[..at] + group[at + 1..]) != 0 }
 }
+
+// A table that may not give one name two facts.
+pub data Facts { known: Map<Text, Int> }
+
+pub fn facts(pairs: [(Text, Int)]) -> Facts { Facts { known: Map.of_pairs(pairs) } }
+
+pub Facts is Join {
+  fn join(edit self, other: Facts) {
+    for name, fact in other.known { @known[name] = fact }
+  }
+
+  fn conflicts_with(self, other: Facts) -> Bool {
+    other.known.any((name, fact) => @known.get(name) is some(mine) and mine != fact)
+  }
+}

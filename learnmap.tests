@@ -1,5 +1,5 @@
 import sim
-import ./helpers { Options }
+import ./helpers { Facts, Options, facts }
 import ./joins { Agree, Max, Union }
 
 test "a write is joined with what's there" {
@@ -106,6 +106,16 @@ test "a conflict among three writes names all three, and no refused one" {
     earlier: ["ann", "bob"],
     ..,
   }
+}
+
+test "a source is named once for each of its writes in a conflict" {
+  var map = LearningMap<Text, Facts>.new()
+  map.write("k", facts([("a", 1)]), "ann")
+  map.write("k", facts([("b", 1)]), "cy")
+  map.write("k", facts([("c", 1)]), "ann")
+  var message = "accepted"
+  _ = map.write("k", facts([("c", 2), ("a", 2)]), "bob") catch refusal { message = "{refusal}" }
+  expect message == "the write to k by bob conflicts with what ann, ann wrote"
 }
 
 test "a conflict has a write to name, however many keys came first" {

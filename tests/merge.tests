@@ -4,7 +4,7 @@ import learnmap { Conflict, LearningMap, MergeReport, NotFrozen, Refusal, Source
 import sim
 import tasks
 import learnmap/joins { Agree, Join, Max, Union }
-import /helpers { Options }
+import /helpers { Facts, Options, facts }
 
 fn options(numbers: [Int]) -> Options {
   var bits: u8 = 0
@@ -45,6 +45,20 @@ test "a merge fires the receiver's thresholds once, and leaves both maps at work
   expect a.entries() == [("asia", Max(5)), ("eu", Max(80)), ("us", Max(70))]
 }
 
+test "a map and its copy each give their own ticket, and merging gives neither another" {
+  var a = LearningMap<Text, Max<Int>>.new()
+  halfway = a.when("eu", :at_least(Max(50)))
+  var b = copy a
+  b.write("eu", Max(60), "bob")
+  expect b.take_ticket(halfway) is not none
+  expect a.status(halfway) == :waiting
+
+  expect a.merge(b) == gained(1)
+  expect a.take_ticket(halfway) is not none
+  expect b.merge(a) == gained(0)
+  expect a.take_tickets().is_empty() and b.take_tickets().is_empty()
+}
+
 test "a conflict on one key, and sources that pass through two merges" {
   var a = LearningMap<Text, Agree<Int>>.new(1), b = LearningMap<Text, Agree<Int>>.new(2)
   a.write("port", Agree(80), "ann")
@@ -82,6 +96,18 @@ test "the receiver's freezes hold, and the giver's don't travel" {
   expect a.entries() == [("w", Union([7, 8])), ("x", Union([1, 2])), ("y", Union([1]))]
 }
 
+test "a wholly frozen map takes a merge of what it knows, but not a new key's empty union" {
+  var a = LearningMap<Text, Union<Int>>.new(), b = LearningMap<Text, Union<Int>>.new()
+  a.write("x", Union([1, 2]), "ann")
+  a.freeze_all()
+  b.write("x", Union([2]), "bob")
+  expect a.merge_all_or_nothing(b) == :merged(0)
+
+  b.write("y", Union<Int>([]), "bob")
+  expect a.merge_all_or_nothing(b) == :refused([too_late("y")])
+  expect a.entries() == [("x", Union([1, 2]))]
+}
+
 test "nothing of a refused key gets in, and a conflict comes before too late" {
   var a = LearningMap<Text, Options>.new(), b = LearningMap<Text, Options>.new()
   a.write("k", options([1, 2]), "ann")
@@ -106,6 +132,30 @@ test "a conflict names each write that contradicts a single one on the other sid
 
   expect a.merge(b) == gained(0, [conflict("k", ["al"], ["cy", "dee"])])
   expect b.merge(a) == gained(0, [conflict("k", ["cy", "dee"], ["al"])])
+}
+
+test "each side is named oldest first, whichever of the other's writes it contradicts" {
+  var a = LearningMap<Text, Facts>.new(), b = LearningMap<Text, Facts>.new()
+  a.write("k", facts([("a", 1)]), "ann")
+  a.write("k", facts([("d", 1)]), "amy")
+  a.write("k", facts([("b", 1), ("c", 1)]), "al")
+  b.write("k", facts([("b", 2)]), "bob")
+  b.write("k", facts([("d", 1), ("e", 1)]), "bea")
+  b.write("k", facts([("a", 2), ("c", 2)]), "ben")
+
+  expect a.merge(b) == gained(0, [conflict("k", ["ann", "al"], ["bob", "ben"])])
+  expect b.merge(a) == gained(0, [conflict("k", ["bob", "ben"], ["ann", "al"])])
+  expect a.freeze("k") == facts([("a", 1), ("b", 1), ("c", 1), ("d", 1)])
+}
+
+test "the two zeros agree, and a key keeps the one that it had first" {
+  var a = LearningMap<Text, Agree<F64>>.new(), b = LearningMap<Text, Agree<F64>>.new()
+  a.write("k", Agree(-0.0), "ann")
+  b.write("k", Agree(0.0), "bob")
+
+  expect a.merge(b) == gained(0)
+  expect a.write("k", Agree(1.0), "cy") fails Conflict { earlier: ["ann"], .. }
+  expect (try a.freeze("k")).value.bits() == 0x8000_0000_0000_0000
 }
 
 test "writes arrive in their old order, and are only kept if they add something" {

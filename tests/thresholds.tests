@@ -1,7 +1,7 @@
 import learnmap { LearningMap, Level }
 import sim
 import tasks
-import learnmap/joins { Agree, Max, Union }
+import learnmap/joins { Agree, Max, Min, Union }
 
 test "a threshold fires once, on the first write that satisfies it" {
   var map = LearningMap<Text, Max<Int>>.new()
@@ -16,6 +16,19 @@ test "a threshold fires once, on the first write that satisfies it" {
 
   map.write("a", Max(6), "cy")
   expect map.take_ticket(five) is none and map.take_tickets().is_empty()
+}
+
+test "a Min is at least a level once it says that much, and so is no larger" {
+  var map = LearningMap<Text, Min<Int>>.new()
+  cheap = map.when("price", :at_least(Min(10)))
+  map.write("price", Min(12), "ann")
+  expect map.status(cheap) == :waiting
+  map.write("price", Min(9), "bob")
+  expect map.take_ticket(cheap) is not none
+
+  expect map.freeze("price") == Min(9)
+  expect map.try_write("price", Min(11), "cy") is :already_known
+  expect map.try_write("price", Min(8), "cy") is :too_late
 }
 
 test "a threshold that's already reached fires at once, even on a frozen key" {
@@ -113,6 +126,15 @@ test "a reader can tell when a threshold will never fire" {
   expect map.status(frozen_short) == :unreachable and map.status(contradicted) == :waiting
   map.write(3, Agree(6), "ann")
   expect map.status(contradicted) == :unreachable
+}
+
+test "goals that contradict each other are only unreachable once their key has a value" {
+  var map = LearningMap<Text, Agree<Int>>.new()
+  both = map.when_all([("port", :at_least(Agree(80))), ("port", :at_least(Agree(443)))])
+  expect map.status(both) == :waiting
+  map.write("port", Agree(80), "ann")
+  expect map.status(both) == :unreachable
+  expect map.take_ticket(both) is none
 }
 
 test "a map refuses another's threshold, and keeps its own reader's ticket" {
