@@ -73,47 +73,19 @@ pub fn Thresholds.has_issued(self, threshold: Threshold) -> Bool {
 // Call this after each change to a key's value. Each threshold that's parked there stays, moves to
 // another of its goals, or fires.
 pub fn Thresholds.wake(edit self, key: read K, values: Map<K, V>) {
+  // This says nothing of the values, since a merge may have changed keys that it has yet to wake.
   spec was_parked = (old self).is_all_parked()
-  spec was_sound = (old self).is_sound_apart_from([key], values)
 
-  // These two hold even if other keys have changed too, and have yet to be woken.
-  claim if was_parked {
-    @is_all_parked() and @has_only_fired_what_is_met(old self, values)
-  }
-
-  claim if was_parked {
-    every number, watch in @waiting {
-      not meets(values, watch.blocking())
-        or (watch.blocking().0 != key and (old self).is_blocked_by(number, watch.blocking()))
-    }
-  }
-
-  claim if was_sound { @is_sound(values) }
-  claim if was_sound {
-    every threshold: Threshold {
-      identical(@stage(threshold), next_stage((old self).stage(threshold), values))
-    }
-  }
+  claim if was_parked { @is_all_parked() }
+  claim if was_parked { @has_retested(key, [], old self, values) }
+  claim if was_parked { @has_only_fired_what_is_met(old self, values) }
 
   woken = @parked.swap_remove(key) else return
   value = values[key]
   var staying = List<Size>()
   for at, number in woken {
-    invariant if was_parked { @is_tidy() }
-
-    // Each threshold has yet to be looked at, or has an unmet goal and will be parked on it, or is
-    // still parked on another key.
-    invariant if was_parked {
-      every each, held in @waiting {
-        (held.blocking().0 == key and woken[at..].has(each))
-          or (not meets(values, held.blocking())
-            and (@is_parked(each) or (staying.has(each) and held.blocking().0 == key)))
-          or (held.blocking().0 != key
-            and @is_parked(each)
-            and (old self).is_blocked_by(each, held.blocking()))
-      }
-    }
-
+    invariant if was_parked { @is_all_parked_or_in_hand(key, staying, woken[at..]) }
+    invariant if was_parked { @has_retested(key, woken[at..], old self, values) }
     invariant if was_parked { @has_only_fired_what_is_met(old self, values) }
 
     if @waiting[number].is_still_blocked(value) {
@@ -301,15 +273,13 @@ pub spec fn meets<K: Key, V: Join>(values: Map<K, V>, goal: (K, Level<V>)) -> Bo
 
 // Each waiting threshold is parked on a goal that it hasn't met.
 pub spec fn Thresholds.is_sound(self, values: Map<K, V>) -> Bool {
-  @is_tidy() and every number, watch in @waiting {
-    @is_parked(number) and not meets(values, watch.blocking())
-  }
+  @is_sound_apart_from([], values)
 }
 
 // The same, just after changes to `keys`, which may have met the goals that are parked there.
-pub spec fn Thresholds.is_sound_apart_from(self, keys: [K], values: Map<K, V>) -> Bool {
-  @is_tidy() and every number, watch in @waiting {
-    @is_parked(number) and (keys.has(watch.blocking().0) or not meets(values, watch.blocking()))
+spec fn Thresholds.is_sound_apart_from(self, keys: [K], values: Map<K, V>) -> Bool {
+  @is_all_parked() and every _, watch in @waiting {
+    keys.has(watch.blocking().0) or not meets(values, watch.blocking())
   }
 }
 
@@ -317,6 +287,37 @@ spec fn Thresholds.is_all_parked(self) -> Bool {
   @is_tidy() and every number, _ in @waiting { @is_parked(number) }
 }
 
+// The same, while `wake` has taken the key's thresholds out, and holds them in these two lists.
+spec fn Thresholds.is_all_parked_or_in_hand(
+  self,
+  key: K,
+  staying: [Size],
+  untested: [Size],
+) -> Bool {
+  @is_tidy() and every number, watch in @waiting {
+    is_in_hand = watch.blocking().0 == key and (staying.has(number) or untested.has(number))
+    @is_parked(number) or is_in_hand
+  }
+}
+
+// A threshold only waits on a goal that it has met if its turn is still to come, either on this key
+// or on another.
+spec fn Thresholds.has_retested(
+  self,
+  key: K,
+  untested: [Size],
+  before: Thresholds<K, V>,
+  values: Map<K, V>,
+) -> Bool {
+  every number, watch in @waiting {
+    goal = watch.blocking()
+    is_untested = goal.0 == key and untested.has(number)
+    is_left_on_other_key = goal.0 != key and before.is_blocked_by(number, goal)
+    not meets(values, goal) or is_untested or is_left_on_other_key
+  }
+}
+
+// Each threshold is where it was, or has fired with all of its goals met.
 spec fn Thresholds.has_only_fired_what_is_met(
   self,
   before: Thresholds<K, V>,
@@ -328,6 +329,8 @@ spec fn Thresholds.has_only_fired_what_is_met(
   }
 }
 
+// Each threshold here was issued by this map, none is both waiting and ready, and each ticket is
+// filed under its own threshold.
 spec fn Thresholds.is_tidy(self) -> Bool {
   (every number, _ in @waiting { number < @registered and not @ready.has(@numbered(number)) })
     and every threshold, ticket in @ready {
