@@ -1,9 +1,13 @@
 // Works out which earlier writes a conflict is with.
 //
+// Here one write *contradicts* another if the two conflict by themselves. A *group* is several
+// writes that can't all be true, even if no two of them contradict each other.
+//
 // A conflict test may go through all of the value that it's passed. So to test one value against
 // many writes, pass it each of them, which costs their total size however large that value is.
 
-import ./joins { Join, joined }
+import ./assumptions { is_mergeable, supports_blame }
+import ./joins { Join }
 
 // `source` is the writer's own name for the write, such as a worker or a line of a file.
 pub data Write<V> { source: Text, value: V }
@@ -11,7 +15,7 @@ pub data Write<V> { source: Text, value: V }
 // Given writes whose join conflicts with `refused`, returns those that contradict it alone, oldest
 // first. If there are none, it returns a group that contradict it together.
 pub fn writes_against<V: Join>(history: [Write<V>], refused: V) -> List<Write<V>> {
-  claim if is_lawful<V>() { is_fair_blame(result, history, refused) }
+  claim if supports_blame<V>() { is_fair_blame(result, history, refused) }
 
   direct = history.filter(write => refused.conflicts_with(write.value))
   if direct.is_empty() { group_against(history, refused) } else { direct }
@@ -28,7 +32,7 @@ pub fn writes_between<V: Join>(ours: Side<V>, theirs: Side<V>) -> (List<Write<V>
   }
 
   direct = pairs_between(ours, theirs)
-  proof clash_shows_incompatible(direct.0, direct.1)
+  proof contradiction_shows_incompatible(direct.0, direct.1)
   if direct.0.is_empty() { group_between(ours, theirs) } else { direct }
 }
 
@@ -36,17 +40,17 @@ fn pairs_between<V: Join>(ours: Side<V>, theirs: Side<V>) -> (List<Write<V>>, Li
   claim every write in result.0 { is_among(write, ours.writes) }
   claim every write in result.1 { is_among(write, theirs.writes) }
   claim if can_compare(ours, theirs) and result.0.size > 0 {
-    any other in result.1 { clash(result.0[0], other) }
+    any other in result.1 { is_contradicting_pair(result.0[0], other) }
   }
 
   claim if can_compare(ours, theirs) {
     has_every_pair(result.0, result.1, ours.writes, theirs.writes)
   }
 
-  proof clashes_are_mutual<V>()
+  proof contradiction_is_mutual<V>()
   their_suspects = suspects(theirs.writes, ours)
-  our_direct = opposed_by(suspects(ours.writes, theirs), their_suspects)
-  their_direct = opposed_by(their_suspects, our_direct)
+  our_direct = those_contradicting_any(suspects(ours.writes, theirs), their_suspects)
+  their_direct = those_contradicting_any(their_suspects, our_direct)
   (our_direct, their_direct)
 }
 
@@ -57,37 +61,37 @@ fn suspects<V: Join>(writes: [Write<V>], side: Side<V>) -> List<Write<V>> {
   claim if is_mergeable<V>() and is_join_of(side.value, side.writes) {
     every write in writes {
       every other in side.writes {
-        if clash(write, other) { is_among(write, result) }
+        if is_contradicting_pair(write, other) { is_among(write, result) }
       }
     }
   }
 
-  proof clashes_reach_the_join(writes, side)
+  proof contradiction_reaches_the_join(writes, side)
   writes.filter(write => side.value.conflicts_with(write.value))
 }
 
 // One opponent often contradicts many writes, as a large value or the newest bound on an axis does.
 // So this tries those that it has found, and only then searches the others, newest first.
-fn opposed_by<V: Join>(writes: [Write<V>], others: [Write<V>]) -> List<Write<V>> {
+fn those_contradicting_any<V: Join>(writes: [Write<V>], others: [Write<V>]) -> List<Write<V>> {
   claim every write in result { is_among(write, writes) }
   claim if is_mergeable<V>() {
-    every write in result { is_opposed(write, others) }
+    every write in result { contradicts_any(write, others) }
   }
 
   claim every write in writes {
-    if is_opposed(write, others) { is_among(write, result) }
+    if contradicts_any(write, others) { is_among(write, result) }
   }
 
-  proof clashes_are_mutual<V>()
+  proof contradiction_is_mutual<V>()
   var opposed = List<Write<V>>(), opponents = Opponents<V> {}
   for at, write in writes {
     invariant every each in opposed { is_among(each, writes) }
     invariant if is_mergeable<V>() {
-      every each in opposed { is_opposed(each, others) }
+      every each in opposed { contradicts_any(each, others) }
     }
 
     invariant every each in writes[..at] {
-      if is_opposed(each, others) { is_among(each, opposed) }
+      if contradicts_any(each, others) { is_among(each, opposed) }
     }
 
     if not opponents.oppose(write, others) {
@@ -107,7 +111,7 @@ type Opponents<V> { positions: List<Size> = [], together: V? = none }
 
 fn Opponents.oppose<V: Join>(self, write: Write<V>, others: [Write<V>]) -> Bool {
   claim if result {
-    any other in others { clash(other, write) }
+    any other in others { is_contradicting_pair(other, write) }
   }
 
   @together is some(value)
@@ -127,7 +131,7 @@ fn Opponents.add<V: Join>(edit self, at: Size, others: [Write<V>]) {
 
 // A search that calls this takes twice as long if it isn't inlined.
 inline fn Write.contradicts<V: Join>(self, other: Write<V>) -> Bool {
-  claim result == clash(self, other)
+  claim result == is_contradicting_pair(self, other)
 
   @value.conflicts_with(other.value)
 }
@@ -144,7 +148,7 @@ fn group_between<V: Join>(ours: Side<V>, theirs: Side<V>) -> (List<Write<V>>, Li
 
   // Whatever covered both groups would cover `together` too, and so conflict with itself.
   prove if is_mergeable<V>() {
-    contradict(their_group, together) and every bound: V { not bound.conflicts_with(bound) }
+    group_excludes(their_group, together) and every bound: V { not bound.conflicts_with(bound) }
   }
 
   (our_group, their_group)
@@ -174,13 +178,13 @@ fn join_of<V: Join>(writes: [Write<V>]) -> V {
 // None of its writes can then be left out.
 fn group_against<V: Join>(history: [Write<V>], refused: V) -> List<Write<V>> {
   claim result.size > 0 and every write in result { is_among(write, history) }
-  claim if is_lawful<V>() { contradict(result, refused) }
+  claim if supports_blame<V>() { group_excludes(result, refused) }
 
   var group = List<Write<V>>(), known = refused, end = history.size
   loop {
     decreases end
     invariant every bound: V {
-      if is_lawful<V>() and bound.covers(refused) and covers_writes(bound, group) {
+      if supports_blame<V>() and bound.covers(refused) and covers_writes(bound, group) {
         bound.covers(known)
       }
     }
@@ -213,7 +217,7 @@ fn first_conflict<V: Join>(writes: [Write<V>], known: V) -> Int? {
 pub spec fn is_fair_blame<V: Join>(named: [Write<V>], history: [Write<V>], refused: V) -> Bool {
   named.size > 0
     and (every write in named { is_among(write, history) })
-    and contradict(named, refused)
+    and group_excludes(named, refused)
     and every write in history {
       if refused.conflicts_with(write.value) { is_among(write, named) }
     }
@@ -243,18 +247,21 @@ spec fn has_every_pair<V: Join>(
 ) -> Bool {
   every write in ours {
     every other in theirs {
-      if clash(write, other) { is_among(write, our_named) and is_among(other, their_named) }
+      if is_contradicting_pair(write, other) {
+        is_among(write, our_named) and is_among(other, their_named)
+      }
     }
   }
 }
 
-spec fn clash<V: Join>(write: Write<V>, other: Write<V>) -> Bool {
+// What `Write.contradicts` tests.
+spec fn is_contradicting_pair<V: Join>(write: Write<V>, other: Write<V>) -> Bool {
   opaque  // Some proofs get stuck if they look inside a user's join.
   write.value.conflicts_with(other.value)
 }
 
-spec fn is_opposed<V: Join>(write: Write<V>, others: [Write<V>]) -> Bool {
-  any other in others { clash(write, other) }
+spec fn contradicts_any<V: Join>(write: Write<V>, others: [Write<V>]) -> Bool {
+  any other in others { is_contradicting_pair(write, other) }
 }
 
 spec fn can_compare<V: Join>(ours: Side<V>, theirs: Side<V>) -> Bool {
@@ -263,44 +270,10 @@ spec fn can_compare<V: Join>(ours: Side<V>, theirs: Side<V>) -> Bool {
     and is_join_of(theirs.value, theirs.writes)
 }
 
-// What naming a conflict's writes needs of a join. The claims suppose this, so that they're true of
-// any user's join, and proved.stet shows that it holds for those there that can conflict.
-pub spec fn is_lawful<V: Join>() -> Bool {
-  every first: V {
-    first.covers(first) and every second: V {
-      every third: V { are_lawful(first, second, third) }
-    }
-  }
-}
-
-// What a merge needs of a join as well, since it decides by a key's whole value and then takes its
-// writes singly: values conflict in either order but never with themselves, and covering is
-// transitive.
-pub spec fn is_mergeable<V: Join>() -> Bool {
-  opaque
-  is_lawful<V>() and every first: V {
-    not first.conflicts_with(first) and every second: V {
-      first.conflicts_with(second) == second.conflicts_with(first) and every third: V {
-        if first.covers(second) and second.covers(third) { first.covers(third) }
-      }
-    }
-  }
-}
-
-// A join says all that its two values do, and no more. Values conflict only if whatever covers both
-// conflicts with itself.
-spec fn are_lawful<V: Join>(first: V, second: V, third: V) -> Bool {
-  covers_each = third.covers(first) and third.covers(second)
-  if first.conflicts_with(second) { return not covers_each or third.conflicts_with(third) }
-  joined(first, second) is some(both)
-    and third.covers(both) == covers_each
-    and if first.covers(third) or second.covers(third) { both.covers(third) }
-}
-
-// Any value that included all of these would conflict with itself.
-spec fn contradict<V: Join>(writes: [Write<V>], refused: V) -> Bool {
+// Any value that included both the group and `refused` would conflict with itself.
+spec fn group_excludes<V: Join>(group: [Write<V>], refused: V) -> Bool {
   every bound: V {
-    if bound.covers(refused) and covers_writes(bound, writes) { bound.conflicts_with(bound) }
+    if bound.covers(refused) and covers_writes(bound, group) { bound.conflicts_with(bound) }
   }
 }
 
@@ -311,17 +284,6 @@ pub spec fn is_join_of<V: Join>(value: V, writes: [Write<V>]) -> Bool {
   }
 }
 
-// The history is the one from before, and then only writes that arrived.
-pub spec fn is_extended_from<V: Join>(
-  history: [Write<V>],
-  before: [Write<V>],
-  arrived: [Write<V>],
-) -> Bool {
-  before.size <= history.size
-    and (every at, write in before { identical(history[at], write) })
-    and every at in before.size..history.size { is_among(history[at], arrived) }
-}
-
 pub spec fn are_compatible<V: Join>(ours: [Write<V>], theirs: [Write<V>]) -> Bool {
   any bound: V { covers_writes(bound, ours) and covers_writes(bound, theirs) }
 }
@@ -330,30 +292,34 @@ spec fn covers_writes<V: Join>(bound: V, writes: [Write<V>]) -> Bool {
   every write in writes { bound.covers(write.value) }
 }
 
-spec fn is_among<V: Join>(write: Write<V>, writes: [Write<V>]) -> Bool {
+pub spec fn is_among<V: Join>(write: Write<V>, writes: [Write<V>]) -> Bool {
   any each in writes { identical(each, write) }
 }
 
-proof fn clashes_are_mutual<V: Join>() {
+proof fn contradiction_is_mutual<V: Join>() {
   claim if is_mergeable<V>() {
     every write: Write<V> {
-      every other: Write<V> { clash(write, other) == clash(other, write) }
-    }
-  }
-}
-
-proof fn clashes_reach_the_join<V: Join>(writes: [Write<V>], side: Side<V>) {
-  claim if is_mergeable<V>() and is_join_of(side.value, side.writes) {
-    every write in writes {
-      every other in side.writes {
-        if clash(write, other) { side.value.conflicts_with(write.value) }
+      every other: Write<V> {
+        is_contradicting_pair(write, other) == is_contradicting_pair(other, write)
       }
     }
   }
 }
 
-proof fn clash_shows_incompatible<V: Join>(ours: [Write<V>], theirs: [Write<V>]) {
-  claim if is_mergeable<V>() and ours.size > 0 and any other in theirs { clash(ours[0], other) } {
+proof fn contradiction_reaches_the_join<V: Join>(writes: [Write<V>], side: Side<V>) {
+  claim if is_mergeable<V>() and is_join_of(side.value, side.writes) {
+    every write in writes {
+      every other in side.writes {
+        if is_contradicting_pair(write, other) { side.value.conflicts_with(write.value) }
+      }
+    }
+  }
+}
+
+proof fn contradiction_shows_incompatible<V: Join>(ours: [Write<V>], theirs: [Write<V>]) {
+  claim if is_mergeable<V>()
+      and ours.size > 0
+      and any other in theirs { is_contradicting_pair(ours[0], other) } {
     not are_compatible(ours, theirs)
   }
 }

@@ -7,10 +7,8 @@ pub module
 
 part merge
 
-import ./blame {
-  are_compatible, is_extended_from, is_fair_blame, is_fair_blame_between, is_join_of, is_lawful,
-  is_mergeable,
-}
+import ./assumptions { is_mergeable, supports_blame }
+import ./blame { are_compatible, is_among, is_fair_blame, is_fair_blame_between, is_join_of }
 import ./joins { Join, joined }
 import ./thresholds { Thresholds, meets, next_stage, stage_for }
 
@@ -144,7 +142,7 @@ pub fn LearningMap.write<K: Key + Owned + Copy + Shown, V: Join>(
     fails TooLate(late) and late.key == "{key}" and late.source == source
   }
 
-  claim if fails Conflict(conflict) and is_lawful<V>() {
+  claim if fails Conflict(conflict) and supports_blame<V>() {
     conflict.source == source and any named: List<Write<V>> {
       is_fair_blame(named, @kept(key), old value)
         and conflict.earlier == named.map(write => write.source)
@@ -198,7 +196,7 @@ pub fn LearningMap.try_write(edit self, key: read K, take value: V, source: Str)
     other == key or identical(@held(other), (old self).held(other))
   }
 
-  claim if result is :conflict(named) and is_lawful<V>() {
+  claim if result is :conflict(named) and supports_blame<V>() {
     is_fair_blame(named, @kept(key), old value)
   }
 
@@ -446,7 +444,7 @@ pub spec fn LearningMap.kept(self, key: K) -> [Write<V>] {
 }
 
 pub spec fn LearningMap.can_explain_values(self) -> Bool {
-  V.never_conflicts or not is_lawful<V>() or every key: K {
+  V.never_conflicts or not supports_blame<V>() or every key: K {
     if @held(key) is some(value) { is_join_of(value, @kept(key)) } else { @kept(key).size == 0 }
   }
 }

@@ -330,6 +330,17 @@ pub spec fn Slot.is_merge_of(self, ours: Slot<V>, theirs: Slot<V>) -> Bool {
   }
 }
 
+// The history is the one from before, and then only writes that arrived.
+spec fn is_extended_from<V: Join>(
+  history: [Write<V>],
+  before: [Write<V>],
+  arrived: [Write<V>],
+) -> Bool {
+  before.size <= history.size
+    and (every at, write in before { identical(history[at], write) })
+    and every at in before.size..history.size { is_among(history[at], arrived) }
+}
+
 spec fn is_written_over<V: Join>(held: V?, before: V?, value: V) -> Bool {
   opaque  // A proof that looks inside has to show again that the join returns.
   known = before else return identical(held, value)

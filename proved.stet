@@ -1,6 +1,6 @@
 // This file is only here for its proofs, and the package's users can't import it.
 
-import ./blame { is_lawful, is_mergeable }
+import ./assumptions { is_mergeable, supports_blame }
 import ./joins { Agree, Join, Max, Min, Union, joined }
 import ./learnmap { LearningMap, Level, Threshold }
 
@@ -32,7 +32,7 @@ pub fn use_each_join(n: Int) {
 
 fn use_with<V: Join>(value: V) {
   // No step needs this lemma, but naming it has it proved for each join.
-  proof conflicts_are_lawful<V>()
+  proof assumptions_hold<V>()
   var map = LearningMap<Int, V>.new()
   threshold = map.when(0, :at_least(value))
   _ = map.when(0, :passes(is_exactly(_, value)))
@@ -98,8 +98,8 @@ pub proof fn defaults_follow_the_join(a: Int, b: Int) {
 }
 
 // The map's claims about conflicts suppose this.
-proof fn conflicts_are_lawful<V: Join>() {
-  claim V.never_conflicts or is_lawful<V>()
+proof fn assumptions_hold<V: Join>() {
+  claim V.never_conflicts or supports_blame<V>()
   claim V.never_conflicts or is_mergeable<V>()
   claim if V.never_conflicts {
     every first: V {
@@ -241,7 +241,7 @@ fn after_merge<V: Join>(
   start = try receiver
   given = try giver
   var map = start
-  proof conflicts_are_lawful<V>()
+  proof assumptions_hold<V>()
   match form {
     :ordinary => if not map.merge(given).refusals.is_empty() { return none }
     :all_or_nothing => if map.merge_all_or_nothing(given) is :refused(_) { return none }
