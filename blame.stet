@@ -70,8 +70,6 @@ fn suspects<V: Join>(writes: [Write<V>], side: Side<V>) -> List<Write<V>> {
   writes.filter(write => side.value.conflicts_with(write.value))
 }
 
-// One opponent often contradicts many writes, as a large value or the newest bound on an axis does.
-// So this tries those that it has found, and only then searches the others, newest first.
 fn those_contradicting_any<V: Join>(writes: [Write<V>], others: [Write<V>]) -> List<Write<V>> {
   claim every write in result { is_among(write, writes) }
   claim if is_mergeable<V>() {
@@ -82,50 +80,59 @@ fn those_contradicting_any<V: Join>(writes: [Write<V>], others: [Write<V>]) -> L
     if contradicts_any(write, others) { is_among(write, result) }
   }
 
-  proof contradiction_is_mutual<V>()
-  var opposed = List<Write<V>>(), opponents = Opponents<V> {}
+  var chosen = List<Write<V>>(), search = OpponentSearch<V> { candidates: others }
   for at, write in writes {
-    invariant every each in opposed { is_among(each, writes) }
+    invariant every each in chosen { is_among(each, writes) }
     invariant if is_mergeable<V>() {
-      every each in opposed { contradicts_any(each, others) }
+      every each in chosen { contradicts_any(each, others) }
     }
 
     invariant every each in writes[..at] {
-      if contradicts_any(each, others) { is_among(each, opposed) }
+      if contradicts_any(each, others) { is_among(each, chosen) }
     }
 
-    if not opponents.oppose(write, others) {
-      found = others.find_last_where(other => write.contradicts(other)) else continue
-      opponents.add(found, others)
-    }
-
-    opposed.push(write)
+    if search.finds_one_for(write) { chosen.push(write) }
   }
 
-  opposed
+  chosen
 }
 
-// Some of the other side's writes, and their join. Testing that first saves trying them all for a
-// write that needs a new opponent.
-type Opponents<V> { positions: List<Size> = [], together: V? = none }
+// Searches one side's writes for an opponent, which is one that contradicts a given write. It
+// remembers the positions of those that it has found, and their join.
+type OpponentSearch<V> { candidates: [Write<V>], found: List<Size> = [], together: V? = none }
 
-fn Opponents.oppose<V: Join>(self, write: Write<V>, others: [Write<V>]) -> Bool {
+// One opponent often serves for many writes, as a large value or the newest bound on an axis does.
+// So this tries those that it has found, and only then searches the candidates, newest first.
+fn OpponentSearch.finds_one_for<V: Join>(edit self, write: Write<V>) -> Bool {
+  claim if is_mergeable<V>() and result { contradicts_any(write, @candidates) }
+  claim if contradicts_any(write, @candidates) { result }
+
+  proof contradiction_is_mutual<V>()
+  if @remembers_one_for(write) { return true }
+  at = @candidates.find_last_where(other => write.contradicts(other)) else return false
+  @remember(at)
+  true
+}
+
+// Testing their join first saves trying them all for a write that needs a new opponent.
+fn OpponentSearch.remembers_one_for<V: Join>(self, write: Write<V>) -> Bool {
   claim if result {
-    any other in others { is_contradicting_pair(other, write) }
+    any other in @candidates { is_contradicting_pair(other, write) }
   }
 
   @together is some(value)
     and value.conflicts_with(write.value)
-    and @positions.find_last_where(at => others[at].contradicts(write)) is not none
+    and @found.find_last_where(at => @candidates[at].contradicts(write)) is not none
 }
 
-fn Opponents.add<V: Join>(edit self, at: Size, others: [Write<V>]) {
-  @positions.push(at)
+fn OpponentSearch.remember<V: Join>(edit self, at: Size) {
+  opponent = @candidates[at].value
+  @found.push(at)
   if edit @together is some(value) {
     // One side's writes only conflict if their join breaks the laws.
-    if not value.conflicts_with(others[at].value) { value.join(others[at].value) }
+    if not value.conflicts_with(opponent) { value.join(opponent) }
   } else {
-    @together = others[at].value
+    @together = opponent
   }
 }
 
