@@ -14,11 +14,11 @@ pub data Write<V> { source: Text, value: V }
 
 // Given writes whose join conflicts with `refused`, returns those that contradict it alone, oldest
 // first. If there are none, it returns a group that contradict it together.
-pub fn writes_against<V: Join>(history: [Write<V>], refused: V) -> List<Write<V>> {
-  claim if supports_blame<V>() { is_fair_blame(result, history, refused) }
+pub fn writes_against<V: Join>(kept: [Write<V>], refused: V) -> List<Write<V>> {
+  claim if supports_blame<V>() { is_fair_blame(result, kept, refused) }
 
-  direct = history.filter(write => refused.conflicts_with(write.value))
-  if direct.is_empty() { group_against(history, refused) } else { direct }
+  direct = kept.filter(write => refused.conflicts_with(write.value))
+  if direct.is_empty() { group_against(kept, refused) } else { direct }
 }
 
 // What one map has for a key: its kept writes, and the value that they make up.
@@ -55,7 +55,7 @@ fn pairs_between<V: Join>(ours: Side<V>, theirs: Side<V>) -> (List<Write<V>>, Li
 }
 
 // A write can only contradict one of the other side's if it contradicts their join. Testing that
-// first saves trying every pair from two long histories.
+// first saves trying every pair when both sides keep many writes.
 fn suspects<V: Join>(writes: [Write<V>], side: Side<V>) -> List<Write<V>> {
   claim every write in result { is_among(write, writes) }
   claim if is_mergeable<V>() and is_join_of(side.value, side.writes) {
@@ -180,14 +180,14 @@ fn join_of<V: Join>(writes: [Write<V>]) -> V {
   so_far
 }
 
-// The first write that turns a run of the history into a conflict has to be in the group. So this
+// The first write that turns a run of the kept ones into a conflict has to be in the group. So this
 // takes that write, and searches the ones before it again, until the group is enough by itself.
 // None of its writes can then be left out.
-fn group_against<V: Join>(history: [Write<V>], refused: V) -> List<Write<V>> {
-  claim result.size > 0 and every write in result { is_among(write, history) }
+fn group_against<V: Join>(kept: [Write<V>], refused: V) -> List<Write<V>> {
+  claim result.size > 0 and every write in result { is_among(write, kept) }
   claim if supports_blame<V>() { group_excludes(result, refused) }
 
-  var group = List<Write<V>>(), known = refused, end = history.size
+  var group = List<Write<V>>(), known = refused, end = kept.size
   loop {
     decreases end
     invariant every bound: V {
@@ -196,8 +196,8 @@ fn group_against<V: Join>(history: [Write<V>], refused: V) -> List<Write<V>> {
       }
     }
 
-    end = first_conflict(history[..end], known) else panic("this join depends on the order")
-    needed = history[end]
+    end = first_conflict(kept[..end], known) else panic("this join depends on the order")
+    needed = kept[end]
     group.push(needed)
     if known.conflicts_with(needed.value) { return group.reversed() }
     known.join(needed.value)
@@ -221,11 +221,11 @@ fn first_conflict<V: Join>(writes: [Write<V>], known: V) -> Int? {
 
 // The named writes were really made, and no value could include them and the refused one. They
 // leave out no write that contradicts it alone.
-pub spec fn is_fair_blame<V: Join>(named: [Write<V>], history: [Write<V>], refused: V) -> Bool {
+pub spec fn is_fair_blame<V: Join>(named: [Write<V>], kept: [Write<V>], refused: V) -> Bool {
   named.size > 0
-    and (every write in named { is_among(write, history) })
+    and (every write in named { is_among(write, kept) })
     and group_excludes(named, refused)
-    and every write in history {
+    and every write in kept {
       if refused.conflicts_with(write.value) { is_among(write, named) }
     }
 }

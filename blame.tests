@@ -20,7 +20,7 @@ expect sources_against([0b0111, 0b1011, 0b0001], 0b1000) == "0 2"
 expect sources_against([0b1011, 0b0111, 0b1110], 0b0101) == "0 2"
 
 test "the named writes contradict the refused one, and none is a bystander" {
-  // This is every history of three writes that rule out some of four options.
+  // This is every list of three writes that rule out some of four options.
   for a in 1..16 {
     for b in 1..16 {
       for c in 1..16 {
@@ -30,22 +30,22 @@ test "the named writes contradict the refused one, and none is a bystander" {
   }
 }
 
-test "the same holds for long histories" (ruled_out: List<u8>, wanted: u8) {
+test "the same holds for many kept writes" (ruled_out: List<u8>, wanted: u8) {
   // Each write rules out at most two options, and never the first.
   masks = ruled_out.map(n => ruling_out_two(n) | 1)
   if wanted > 1 { check_blame(masks, wanted & 0xfe) }
 }
 
 fn check_blame(masks: [u8], bits: u8) {
-  history = numbered(masks)
-  held = common_bits(history)
+  kept = numbered(masks)
+  held = common_bits(kept)
   if held == 0 or (held & bits) != 0 { return }
 
-  named = writes_against(history, Options { bits })
-  expect named == history.filter(write => named.has(write))
+  named = writes_against(kept, Options { bits })
+  expect named == kept.filter(write => named.has(write))
   expect (common_bits(named) & bits) == 0
 
-  direct = history.filter(write => (write.value.bits & bits) == 0)
+  direct = kept.filter(write => (write.value.bits & bits) == 0)
   if not direct.is_empty() {
     expect named == direct
     return
@@ -57,8 +57,8 @@ fn check_blame(masks: [u8], bits: u8) {
   }
 }
 
-test "between two histories, every contradicting pair is named, or else a group with no bystander" {
-  // This is every two histories of two writes that rule out some of four options.
+test "between two sides, every contradicting pair is named, or else a group with no bystander" {
+  // This is every two sides of two writes that rule out some of four options.
   for a in 1..16 {
     for b in 1..16 {
       for c in 1..16 {
@@ -68,7 +68,7 @@ test "between two histories, every contradicting pair is named, or else a group 
   }
 }
 
-test "the same holds between long histories" (ours: List<u8>, theirs: List<u8>) {
+test "the same holds between sides that keep many writes" (ours: List<u8>, theirs: List<u8>) {
   // Each write rules out at most two options. Ours keep the first, theirs keep the second, and the
   // last few make sure that none is left by both.
   check_blame_between(

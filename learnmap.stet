@@ -15,7 +15,7 @@ import ./thresholds { Thresholds, meets, next_stage, stage_for }
 pub type LearningMap<K: Key + Owned + Copy, V: Join> {
   values: Map<K, V>,
   // The writes that added something to each key, oldest first, for conflicts to name.
-  history: Map<K, List<Write<V>>>,
+  kept_writes: Map<K, List<Write<V>>>,
   frozen_keys: Set<K>,
   is_all_frozen: Bool,
   readers: Thresholds<K, V>,
@@ -48,7 +48,7 @@ pub type LearningMap<K: Key + Owned + Copy, V: Join> {
     merge_all_or_nothing,
     freeze_with_fallback,
   ] {
-    identical(@values, old @values) and identical(@history, old @history)
+    identical(@values, old @values) and identical(@kept_writes, old @kept_writes)
   }
 
   // Plain freezing fires nothing.
@@ -114,7 +114,7 @@ pub fn LearningMap.new(id: Int = 0) -> LearningMap<K, V> {
 
   LearningMap {
     values: Map(),
-    history: Map(),
+    kept_writes: Map(),
     frozen_keys: Set(),
     is_all_frozen: false,
     readers: Thresholds.new(id),
@@ -204,12 +204,12 @@ pub fn LearningMap.try_write(edit self, key: read K, take value: V, source: Str)
   claim @has_fired_what_is_met(old self)
 
   match @judge(key, value) {
-    :conflict => :conflict(blame.writes_against(@history_of(key), value))
+    :conflict => :conflict(blame.writes_against(@kept_writes_of(key), value))
     :already_known => :already_known
     :too_late => :too_late
     :adds => {
       if not V.never_conflicts {
-        @history.get_or_insert(key, []).push(Write { source, value })
+        @kept_writes.get_or_insert(key, []).push(Write { source, value })
       }
 
       join_into(edit @values, key, value)
@@ -232,8 +232,8 @@ fn LearningMap.judge(self, key: read K, value: V) -> Verdict {
 }
 
 // The kept writes of a key that has a value, and whose join can conflict.
-fn LearningMap.history_of(self, key: read K) -> [Write<V>] {
-  @history.get(key) else panic("values conflict, but their type says never_conflicts")
+fn LearningMap.kept_writes_of(self, key: read K) -> [Write<V>] {
+  @kept_writes.get(key) else panic("values conflict, but their type says never_conflicts")
 }
 
 fn join_into<K: Key + Owned + Copy, V: Join>(edit values: Map<K, V>, key: read K, take value: V) {
@@ -440,7 +440,7 @@ pub spec fn LearningMap.freezes_same_keys(self, before: LearningMap<K, V>) -> Bo
 
 // The writes that a conflict on this key can name, oldest first.
 pub spec fn LearningMap.kept(self, key: K) -> [Write<V>] {
-  if @history.get(key) is some(writes) { writes } else { [] }
+  if @kept_writes.get(key) is some(writes) { writes } else { [] }
 }
 
 pub spec fn LearningMap.can_explain_values(self) -> Bool {

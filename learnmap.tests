@@ -134,7 +134,7 @@ test "repeats, and writes that can't conflict, aren't kept" {
     highest.write(0, Max(n), "worker {n}")
   }
 
-  expect agreed.history[0].size == 1 and highest.history.is_empty()
+  expect agreed.kept_writes[0].size == 1 and highest.kept_writes.is_empty()
 }
 
 test "nor are they kept when they come by a merge" {
@@ -147,7 +147,7 @@ test "nor are they kept when they come by a merge" {
     _ = highest.merge(higher)
   }
 
-  expect agreed.history[0].size == 1 and highest.history.is_empty()
+  expect agreed.kept_writes[0].size == 1 and highest.kept_writes.is_empty()
 }
 
 fn write_to_two_types_of_map() {

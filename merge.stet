@@ -115,8 +115,8 @@ fn LearningMap.sources_against(self, giver: LearningMap<K, V>, key: read K) -> S
   claim @are_fair_sources(result, key, giver)
 
   (ours, theirs) = blame.writes_between(
-    blame.Side { writes: @history_of(key), value: @values[key] },
-    blame.Side { writes: giver.history_of(key), value: giver.values[key] },
+    blame.Side { writes: @kept_writes_of(key), value: @values[key] },
+    blame.Side { writes: giver.kept_writes_of(key), value: giver.values[key] },
   )
 
   Sources { receiver: ours.map(write => write.source), giver: theirs.map(write => write.source) }
@@ -140,12 +140,12 @@ fn LearningMap.take_in(edit self, giver: LearningMap<K, V>, keys: [K]) {
   for at, key in keys {
     invariant every each: K { has_grown(@values.get(each), before.held(each)) }
     invariant every each: K {
-      keys[..at].has(each) or identical(slot_in(@values, @history, each), before.slot(each))
+      keys[..at].has(each) or identical(slot_in(@values, @kept_writes, each), before.slot(each))
     }
 
     invariant if is_planned {
       every each in keys[..at] {
-        slot_in(@values, @history, each).is_merge_of(before.slot(each), giver.slot(each))
+        slot_in(@values, @kept_writes, each).is_merge_of(before.slot(each), giver.slot(each))
       }
     }
 
@@ -153,7 +153,12 @@ fn LearningMap.take_in(edit self, giver: LearningMap<K, V>, keys: [K]) {
       join_into(edit @values, key, giver.values[key])
     } else {
       proof writes_have_a_cover(before.slot(key), giver.slot(key))
-      join_writes(edit @values, edit @history.get_or_insert(key, []), key, giver.history_of(key))
+      join_writes(
+        edit @values,
+        edit @kept_writes.get_or_insert(key, []),
+        key,
+        giver.kept_writes_of(key),
+      )
     }
   }
 
@@ -311,10 +316,13 @@ pub spec fn LearningMap.slot(self, key: K) -> Slot<V> {
 // The same, for a map that's partway through a change.
 spec fn slot_in<K: Key, V: Join>(
   values: Map<K, V>,
-  history: Map<K, List<Write<V>>>,
+  kept_writes: Map<K, List<Write<V>>>,
   key: K,
 ) -> Slot<V> {
-  Slot { held: values.get(key), kept: if history.get(key) is some(writes) { writes } else { [] } }
+  Slot {
+    held: values.get(key),
+    kept: if kept_writes.get(key) is some(writes) { writes } else { [] },
+  }
 }
 
 // The key says all that it did and all that the giver's does, and no more.
@@ -330,15 +338,15 @@ pub spec fn Slot.is_merge_of(self, ours: Slot<V>, theirs: Slot<V>) -> Bool {
   }
 }
 
-// The history is the one from before, and then only writes that arrived.
+// The kept writes are those from before, and then only ones that arrived.
 spec fn is_extended_from<V: Join>(
-  history: [Write<V>],
+  kept: [Write<V>],
   before: [Write<V>],
   arrived: [Write<V>],
 ) -> Bool {
-  before.size <= history.size
-    and (every at, write in before { identical(history[at], write) })
-    and every at in before.size..history.size { is_among(history[at], arrived) }
+  before.size <= kept.size
+    and (every at, write in before { identical(kept[at], write) })
+    and every at in before.size..kept.size { is_among(kept[at], arrived) }
 }
 
 spec fn is_written_over<V: Join>(held: V?, before: V?, value: V) -> Bool {

@@ -77,7 +77,7 @@ Signs is Join {
   fn covers(self, other: Signs) -> Bool { @seen.has_all(other.seen) }
 }
 
-fn conflict_with_a_long_history() {
+fn conflict_with_many_writes() {
   var map = LearningMap<Int, Signs>.new()
   for n in 1..=count { map.write(0, Signs { seen: Set.of([n]) }, "{n}") }
   _ = map.write(0, Signs { seen: Set.of([~7, ~count]) }, "last") catch Conflict(conflict) {
@@ -109,7 +109,7 @@ fn small_merges_into_a_large_map() {
   Console.print("  just the merges: {(Clock.monotonic() - start).ms()} ms")
 }
 
-// A merge mustn't copy the value or the history of a key that it adds to.
+// A merge mustn't copy the value or the kept writes of a key that it adds to.
 fn small_merges_into_a_large_value() {
   var map = LearningMap<Int, Signs>.new()
   deadline = Clock.monotonic() + 60s
@@ -134,7 +134,7 @@ fn one_large_merge<V: Join>(value: V) {
 
 // Each side has `size` writes, and `pairs` of them contradict one on the other side. This is
 // quadratic in the pairs, but not in the rest.
-fn conflict_between_long_histories(size: Size, pairs: Size) {
+fn conflict_between_many_writes(size: Size, pairs: Size) {
   var receiver = written_singly(List.filled_by(size, n => n))
   giver = written_singly(List.filled_by(size, n => if n < pairs { ~n } else { size + n }))
   start = Clock.monotonic()
@@ -344,13 +344,13 @@ fn main() {
   timed("a large union among other members", large_union_among_other_members)
   timed("one threshold on many keys", one_threshold_on_many_keys)
   timed("many thresholds on one key", many_thresholds_on_one_key)
-  timed("a conflict with a long history", conflict_with_a_long_history)
+  timed("a conflict with many writes", conflict_with_many_writes)
   timed("small merges into a large map", small_merges_into_a_large_map)
   timed("small merges into a large value", small_merges_into_a_large_value)
   timed("one large merge", () => one_large_merge(Max(1)))
   timed("one large merge of kept writes", () => one_large_merge(Agree(1)))
-  timed("a conflict between long histories", () => conflict_between_long_histories(count, 2))
-  timed("a conflict of many pairs", () => conflict_between_long_histories(10_000, 10_000))
+  timed("a conflict between many writes", () => conflict_between_many_writes(count, 2))
+  timed("a conflict of many pairs", () => conflict_between_many_writes(10_000, 10_000))
   timed("a conflict between crossed bounds", conflict_between_crossed_bounds)
   timed("a conflict between crossed rectangles", conflict_between_crossed_rectangles)
   timed("a large write with one wrong checksum", one_wrong_checksum)

@@ -333,7 +333,7 @@ test "maps that merge into each other agree with their models" (steps: List<Team
   run_team(steps)
 }
 
-// In the test above, few keys get a long history, and few thresholds are fired by a merge.
+// In the test above, few keys keep many writes, and few thresholds are fired by a merge.
 test "they agree when readers come first, and several writes come before each merge" (
   readers: List<(Worker, [(Place, Wish); 2])>,
   rounds: [([(Place, u8); 3], Worker, Worker, Form); 8],
