@@ -132,9 +132,8 @@ pub fn LearningMap.write<K: Key + Owned + Copy + Shown, V: Join>(
   take value: V,
   source: Str,
 ) -> ignorable Bool fails Conflict | TooLate {
-  spec before = (old self).held(key)
-  spec is_conflict = before is some(known) and known.conflicts_with(old value)
-  spec is_news = not (before is some(known) and known.covers(old value))
+  spec is_conflict = (old self).is_conflict(key, old value)
+  spec is_news = (old self).is_news(key, old value)
 
   claim fails == (is_conflict or (is_news and (old self).is_frozen(key)))
   claim if is_conflict { fails Conflict(conflict) and conflict.key == "{key}" }
@@ -151,7 +150,7 @@ pub fn LearningMap.write<K: Key + Owned + Copy + Shown, V: Join>(
 
   claim if succeeds { result == is_news }
   claim if succeeds and is_news {
-    identical(@held(key), if before is some(known) { joined(known, old value) } else { old value })
+    is_written_over(@held(key), (old self).held(key), old value)
   } else {
     identical(self, old self)
   }
@@ -175,9 +174,8 @@ pub fn LearningMap.write<K: Key + Owned + Copy + Shown, V: Join>(
 
 // The same as `write`, but it returns a refusal, with the values of the writes that it names.
 pub fn LearningMap.try_write(edit self, key: read K, take value: V, source: Str) -> Outcome<V> {
-  spec before = (old self).held(key)
-  spec is_conflict = before is some(known) and known.conflicts_with(old value)
-  spec is_news = not (before is some(known) and known.covers(old value))
+  spec is_conflict = (old self).is_conflict(key, old value)
+  spec is_news = (old self).is_news(key, old value)
 
   claim match result {
     :conflict(_) => is_conflict
@@ -187,7 +185,7 @@ pub fn LearningMap.try_write(edit self, key: read K, take value: V, source: Str)
   }
 
   claim if result is :added {
-    identical(@held(key), if before is some(known) { joined(known, old value) } else { old value })
+    is_written_over(@held(key), (old self).held(key), old value)
   } else {
     identical(self, old self)
   }
@@ -438,15 +436,38 @@ pub spec fn LearningMap.freezes_same_keys(self, before: LearningMap<K, V>) -> Bo
   every key: K { @is_frozen(key) == before.is_frozen(key) }
 }
 
+// A write of this value would conflict with what the key holds.
+spec fn LearningMap.is_conflict(self, key: K, value: V) -> Bool {
+  @held(key) is some(known) and known.conflicts_with(value)
+}
+
+// The value says something that the key doesn't yet.
+spec fn LearningMap.is_news(self, key: K, value: V) -> Bool {
+  not (@held(key) is some(known) and known.covers(value))
+}
+
+// A key holds `value` joined into what it held before, or just `value` if it was empty.
+spec fn is_written_over<V: Join>(held: V?, before: V?, value: V) -> Bool {
+  opaque  // A proof that looks inside has to show again that the join returns.
+  known = before else return identical(held, value)
+  joined(known, value) is some(both) and identical(held, both)
+}
+
 // The writes that a conflict on this key can name, oldest first.
 pub spec fn LearningMap.kept(self, key: K) -> [Write<V>] {
   if @kept_writes.get(key) is some(writes) { writes } else { [] }
 }
 
+// Each key's value is just what its kept writes say. This is simply true for a join that never
+// conflicts, which keeps no writes, and for one that fails `supports_blame`.
 pub spec fn LearningMap.can_explain_values(self) -> Bool {
-  V.never_conflicts or not supports_blame<V>() or every key: K {
-    if @held(key) is some(value) { is_join_of(value, @kept(key)) } else { @kept(key).size == 0 }
-  }
+  V.never_conflicts
+    or not supports_blame<V>()
+    or every key: K { is_explained(@held(key), @kept(key)) }
+}
+
+spec fn is_explained<V: Join>(held: V?, kept: [Write<V>]) -> Bool {
+  if held is some(value) { is_join_of(value, kept) } else { kept.size == 0 }
 }
 
 // This write has been kept as its key's newest, unless no write can conflict, and that's all.
@@ -491,6 +512,7 @@ pub spec fn LearningMap.rules_out(self, goals: [(K, Level<V>)]) -> Bool {
 }
 
 // Each threshold that was waiting has fired if its goals are now met, and the rest haven't moved.
+// This is simply true if `before` isn't sound.
 pub spec fn LearningMap.has_fired_what_is_met(self, before: LearningMap<K, V>) -> Bool {
   not before.is_sound() or every threshold: Threshold {
     identical(@stage(threshold), next_stage(before.stage(threshold), @values))
@@ -498,6 +520,7 @@ pub spec fn LearningMap.has_fired_what_is_met(self, before: LearningMap<K, V>) -
 }
 
 // The threshold is a new one, which has fired if its goals are met, and the rest haven't moved.
+// This is simply true if `before` isn't sound.
 pub spec fn LearningMap.has_registered(
   self,
   threshold: Threshold,

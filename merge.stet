@@ -140,13 +140,11 @@ fn LearningMap.take_in(edit self, giver: LearningMap<K, V>, keys: [K]) {
   for at, key in keys {
     invariant every each: K { has_grown(@values.get(each), before.held(each)) }
     invariant every each: K {
-      keys[..at].has(each) or identical(slot_in(@values, @kept_writes, each), before.slot(each))
+      keys[..at].has(each) or identical(@slot(each), before.slot(each))
     }
 
     invariant if is_planned {
-      every each in keys[..at] {
-        slot_in(@values, @kept_writes, each).is_merge_of(before.slot(each), giver.slot(each))
-      }
+      every each in keys[..at] { @slot(each).is_merge_of(before.slot(each), giver.slot(each)) }
     }
 
     if V.never_conflicts {
@@ -228,12 +226,12 @@ proof fn writes_have_a_cover<V: Join>(ours: Slot<V>, theirs: Slot<V>) {
 // The claims above are written in terms of these definitions, which are never compiled.
 
 pub spec fn LearningMap.conflicts_on(self, key: K, giver: LearningMap<K, V>) -> Bool {
-  @held(key) is some(ours) and giver.held(key) is some(theirs) and ours.conflicts_with(theirs)
+  giver.held(key) is some(theirs) and @is_conflict(key, theirs)
 }
 
 // The giver knows something about the key that this map doesn't.
 pub spec fn LearningMap.is_behind(self, key: K, giver: LearningMap<K, V>) -> Bool {
-  giver.held(key) is some(theirs) and not (@held(key) is some(ours) and ours.covers(theirs))
+  giver.held(key) is some(theirs) and @is_news(key, theirs)
 }
 
 pub spec fn LearningMap.refuses(self, key: K, giver: LearningMap<K, V>) -> Bool {
@@ -271,6 +269,8 @@ pub spec fn LearningMap.is_fair(self, refusal: Refusal<K>, giver: LearningMap<K,
   }
 }
 
+// The sources are those of writes that it's fair to name. This is simply true for a join that never
+// conflicts, and for maps that fail `can_merge`.
 pub spec fn LearningMap.are_fair_sources(
   self,
   sources: Sources,
@@ -292,6 +292,8 @@ pub spec fn LearningMap.can_merge(self, giver: LearningMap<K, V>) -> Bool {
   V.never_conflicts or (is_mergeable<V>() and @can_explain_values() and giver.can_explain_values())
 }
 
+// Each key that gains has taken in the giver's, and the rest are as they were. This says nothing of
+// the keys that gain if the maps fail `can_merge`.
 pub spec fn LearningMap.has_merged(
   self,
   giver: LearningMap<K, V>,
@@ -311,18 +313,6 @@ pub spec data Slot<V: Join> { held: V?, kept: List<Write<V>> }
 
 pub spec fn LearningMap.slot(self, key: K) -> Slot<V> {
   Slot { held: @held(key), kept: @kept(key) }
-}
-
-// The same, for a map that's partway through a change.
-spec fn slot_in<K: Key, V: Join>(
-  values: Map<K, V>,
-  kept_writes: Map<K, List<Write<V>>>,
-  key: K,
-) -> Slot<V> {
-  Slot {
-    held: values.get(key),
-    kept: if kept_writes.get(key) is some(writes) { writes } else { [] },
-  }
 }
 
 // The key says all that it did and all that the giver's does, and no more.
@@ -349,20 +339,11 @@ spec fn is_extended_from<V: Join>(
     and every at in before.size..kept.size { is_among(kept[at], arrived) }
 }
 
-spec fn is_written_over<V: Join>(held: V?, before: V?, value: V) -> Bool {
-  opaque  // A proof that looks inside has to show again that the join returns.
-  known = before else return identical(held, value)
-  joined(known, value) is some(both) and identical(held, both)
-}
-
-// Nothing is forgotten. For a join that can't conflict, `is_merge_of` says more.
+// Nothing is forgotten. This is simply true for a join that fails `is_mergeable`, and for one that
+// never conflicts, of which `is_merge_of` says more.
 pub spec fn has_grown<V: Join>(held: V?, before: V?) -> Bool {
   known = before else return true
   V.never_conflicts or not is_mergeable<V>() or (held is some(value) and value.covers(known))
-}
-
-spec fn is_explained<V: Join>(held: V?, kept: [Write<V>]) -> Bool {
-  if held is some(value) { is_join_of(value, kept) } else { kept.size == 0 }
 }
 
 spec fn includes<V: Join>(held: V?, writes: [Write<V>]) -> Bool {
