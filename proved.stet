@@ -1,8 +1,12 @@
-// This file is only here for its proofs, and the package's users can't import it.
+// This file is only here for its proofs, and the package's users can't import it. It has five
+// sections: samples, joins, order, routes and tickets.
 
 import ./assumptions { is_mergeable, supports_blame }
 import ./joins { Agree, Join, Max, Min, Union, joined }
 import ./learnmap { LearningMap, Level, Threshold }
+
+// ---- Samples ----
+// These choose the types that the package's generic claims are proved for.
 
 // Which of three options are still possible. Three of these can conflict when no two do, which
 // never happens with a built-in join.
@@ -35,6 +39,9 @@ fn use_with<V: Join>(value: V) {
   proof assumptions_hold<V>()
   var map = LearningMap<Int, V>.new()
   threshold = map.when(0, :at_least(value))
+
+  // A proof only covers the functions that the program stores. Without this one, the claims would
+  // be proved for no `:passes` level at all.
   _ = map.when(0, :passes(is_exactly(_, value)))
   map.write(0, value, "proof")
   _ = map.merge(map)
@@ -54,10 +61,13 @@ fn use_with<V: Join>(value: V) {
   _ = is_mistaken_for_own<V>(1, 2, [(0, :at_least(value))], [:write(0, value)], [:freeze_all])
 }
 
+// This test can stop passing as a value grows, so no proof can suppose that a reader's test won't.
 fn is_exactly<V: Join>(held: V, wanted: V) -> Bool { held == wanted }
 
+// ---- Joins ----
 // The map's claims call the joins' own methods, so these say that each join does what its name
-// says.
+// says, and has the properties that the other proofs need.
+
 pub proof fn numbers_join_as_named(a: Int, b: Int) {
   claim joined(Max(a), Max(b))?.value == max(a, b) and Max(a).covers(Max(b)) == (a >= b)
   claim joined(Min(a), Min(b))?.value == min(a, b) and Min(a).covers(Min(b)) == (a <= b)
@@ -108,9 +118,66 @@ proof fn assumptions_hold<V: Join>() {
   }
 }
 
+// A join says all that its two values do, and no more. Values conflict only if nothing covers both.
+proof fn join_is_least_cover<V: Join>(first: V, second: V) {
+  claim if joined(first, second) is some(both) {
+    both.covers(first)
+      and both.covers(second)
+      and (every bound: V {
+        bound.covers(both) == (bound.covers(first) and bound.covers(second))
+      })
+      and every lesser: V {
+        if first.covers(lesser) { both.covers(lesser) }
+      }
+  }
+
+  claim every bound: V {
+    if bound.covers(first) and bound.covers(second) { not first.conflicts_with(second) }
+  }
+}
+
+// ---- Order ----
+// It doesn't matter in which order one map gets its writes.
+
 // A key, a value, and the method that writes it.
 type Sent<V> = (Int, V, Method)
 type Method = write | try_write
+
+spec fn covers_all<V: Join>(bound: V, key: Int, writes: [Sent<V>]) -> Bool {
+  every write in writes { write.0 != key or bound.covers(write.1) }
+}
+
+// No value could cover all of the key's writes.
+spec fn is_contradictory<V: Join>(key: Int, writes: [Sent<V>]) -> Bool {
+  every bound: V { not covers_all(bound, key, writes) }
+}
+
+// Nothing is forgotten, and nothing is made up: each key holds the least value that covers all of
+// its writes.
+spec fn sums_up<V: Join>(map: LearningMap<Int, V>, writes: [Sent<V>]) -> Bool {
+  (every write in writes { map.held(write.0) is some(held) and held.covers(write.1) })
+    and (every key: Int {
+      map.held(key) is none or any write in writes { write.0 == key }
+    })
+    and every key: Int {
+      every bound: V {
+        if map.held(key) is some(held) and covers_all(bound, key, writes) { bound.covers(held) }
+      }
+    }
+}
+
+// The outcome is a map that sums up the writes, or none if some key's writes can't all be true.
+spec fn is_outcome_of<V: Join>(outcome: LearningMap<Int, V>?, writes: [Sent<V>]) -> Bool {
+  opaque
+  map = outcome else return any write in writes { is_contradictory(write.0, writes) }
+  sums_up(map, writes) and is_open(map)
+}
+
+// The map is fit for more writes and merges, and none of them can be too late.
+spec fn is_open<V: Join>(map: LearningMap<Int, V>) -> Bool {
+  opaque
+  map.can_explain_values() and every key: Int { not map.is_frozen(key) }
+}
 
 // The same writes, in any order, with any repeats and by either method, either meet a conflict both
 // times or leave every key with the same value.
@@ -145,22 +212,39 @@ fn replay<V: Join>(writes: [Sent<V>]) -> LearningMap<Int, V>? {
     any write in writes { is_contradictory(write.0, writes) }
   }
 
-  var map = LearningMap<Int, V>.new()
-  for at, (key, value, method) in writes {
-    invariant sums_up(map, writes[..at])
-    invariant every each: Int { not map.is_frozen(each) }
+  var outcome: LearningMap<Int, V>? = LearningMap<Int, V>.new()
+  for at, sent in writes {
+    invariant is_outcome_of(outcome, writes[..at])
 
-    proof if map.held(key) is some(held) { join_is_least_cover(held, value) }
-    match method {
-      :write => _ = map.write(key, value, "proof") catch _ { return none }
-      :try_write => if map.try_write(key, value, "proof") is :conflict(_) | :too_late {
-        return none
-      }
-    }
+    outcome = after_write(outcome, writes[..at], sent)
+  }
+
+  outcome
+}
+
+// Makes one more write, and returns none if it's refused or an earlier one was. Only the claim
+// reads `_writes`, which are those that led to `start`, since a map doesn't remember all of its
+// writes.
+fn after_write<V: Join>(
+  take start: LearningMap<Int, V>?,
+  _writes: [Sent<V>],
+  sent: Sent<V>,
+) -> LearningMap<Int, V>? {
+  claim if is_outcome_of(old start, _writes) { is_outcome_of(result, _writes + [sent]) }
+
+  var map = try start
+  (key, value, method) = sent
+  proof if map.held(key) is some(held) { join_is_least_cover(held, value) }
+  match method {
+    :write => _ = map.write(key, value, "proof") catch _ { return none }
+    :try_write => if map.try_write(key, value, "proof") is :conflict(_) | :too_late { return none }
   }
 
   map
 }
+
+// ---- Routes ----
+// It doesn't matter which maps the writes pass through on their way to one.
 
 // How a map came to be. The same map, or an earlier state of it, may appear in any number of
 // places.
@@ -200,35 +284,6 @@ fn follow<V: Join>(route: Route<V>) -> (LearningMap<Int, V>?, List<Sent<V>>) {
       (merged, ours + theirs)
     }
   }
-}
-
-spec fn is_outcome_of<V: Join>(outcome: LearningMap<Int, V>?, writes: [Sent<V>]) -> Bool {
-  opaque
-  map = outcome else return any write in writes { is_contradictory(write.0, writes) }
-  sums_up(map, writes) and is_open(map)
-}
-
-spec fn is_open<V: Join>(map: LearningMap<Int, V>) -> Bool {
-  opaque
-  map.can_explain_values() and every key: Int { not map.is_frozen(key) }
-}
-
-fn after_write<V: Join>(
-  start: LearningMap<Int, V>?,
-  _writes: [Sent<V>],
-  sent: Sent<V>,
-) -> LearningMap<Int, V>? {
-  claim if is_outcome_of(start, _writes) { is_outcome_of(result, _writes + [sent]) }
-
-  var map = try start
-  (key, value, method) = sent
-  proof if map.held(key) is some(held) { join_is_least_cover(held, value) }
-  match method {
-    :write => _ = map.write(key, value, "proof") catch _ { return none }
-    :try_write => if map.try_write(key, value, "proof") is :conflict(_) | :too_late { return none }
-  }
-
-  map
 }
 
 fn after_merge<V: Join>(
@@ -320,45 +375,8 @@ proof fn pooling_sums_up<V: Join>(
   }
 }
 
-// A join says all that its two values do, and no more. Values conflict only if nothing covers both.
-proof fn join_is_least_cover<V: Join>(first: V, second: V) {
-  claim if joined(first, second) is some(both) {
-    both.covers(first)
-      and both.covers(second)
-      and (every bound: V {
-        bound.covers(both) == (bound.covers(first) and bound.covers(second))
-      })
-      and every lesser: V {
-        if first.covers(lesser) { both.covers(lesser) }
-      }
-  }
-
-  claim every bound: V {
-    if bound.covers(first) and bound.covers(second) { not first.conflicts_with(second) }
-  }
-}
-
-spec fn is_contradictory<V: Join>(key: Int, writes: [Sent<V>]) -> Bool {
-  every bound: V { not covers_all(bound, key, writes) }
-}
-
-// Nothing is forgotten, and nothing is made up: each key holds the least value that covers all of
-// its writes.
-spec fn sums_up<V: Join>(map: LearningMap<Int, V>, writes: [Sent<V>]) -> Bool {
-  (every write in writes { map.held(write.0) is some(held) and held.covers(write.1) })
-    and (every key: Int {
-      map.held(key) is none or any write in writes { write.0 == key }
-    })
-    and every key: Int {
-      every bound: V {
-        if map.held(key) is some(held) and covers_all(bound, key, writes) { bound.covers(held) }
-      }
-    }
-}
-
-spec fn covers_all<V: Join>(bound: V, key: Int, writes: [Sent<V>]) -> Bool {
-  every write in writes { write.0 != key or bound.covers(write.1) }
-}
+// ---- Tickets ----
+// Whatever calls follow, a threshold that's reached gives one ticket, from its own map.
 
 // Each of the calls that can change a map.
 type Call<V: Join> =
@@ -373,6 +391,16 @@ type Call<V: Join> =
   | freeze(Int)
   | freeze_with_fallback(Int, V)
   | freeze_all
+
+// This says what `meets` in thresholds.stet does. Keep the two apart, since this one checks it.
+spec fn has_reached<V: Join>(map: LearningMap<Int, V>, key: Int, level: Level<V>) -> Bool {
+  held = map.held(key) else return false
+  match level {
+    :written => true
+    :at_least(floor) => held.covers(floor)
+    :passes(test) => test(held)
+  }
+}
 
 // Registers a threshold, lets anyone make any calls, and then asks for its ticket. Returns how many
 // times that ticket was handed over in all.
@@ -485,13 +513,4 @@ fn hands_over<V: Join>(edit map: LearningMap<Int, V>, call: Call<V>, mine: Thres
   }
 
   false
-}
-
-spec fn has_reached<V: Join>(map: LearningMap<Int, V>, key: Int, level: Level<V>) -> Bool {
-  held = map.held(key) else return false
-  match level {
-    :written => true
-    :at_least(floor) => held.covers(floor)
-    :passes(test) => test(held)
-  }
 }
