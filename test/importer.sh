@@ -3,12 +3,7 @@
 # Once it has a claim that doesn't rely on the map's, that's all that it proves, whatever it calls.
 set -eu
 
-package=$PWD
-scratch=$(mktemp -d)
-trap 'rm -rf "$scratch"' EXIT
-cd "$scratch"
-stet new app tool empty
-cd app
+. test/scratch_project.sh
 
 cat > src/main.stet <<'END'
 import local/learnmap { LearningMap }
@@ -33,7 +28,6 @@ fn main() {
 }
 END
 
-stet add "$package" local/learnmap
 stet prove
 if stet prove 2>&1 | grep '^Proved'; then exit 1; fi
 test "$(stet run src/main.stet)" = "ready true"

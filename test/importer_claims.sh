@@ -2,12 +2,7 @@
 # A program with joins of its own can prove a claim that relies on the map's.
 set -eu
 
-package=$PWD
-scratch=$(mktemp -d)
-trap 'rm -rf "$scratch"' EXIT
-cd "$scratch"
-stet new app tool empty
-cd app
+. test/scratch_project.sh
 
 cat > src/main.stet <<'END'
 import local/learnmap { LearningMap }
@@ -97,5 +92,4 @@ fn main() {
 }
 END
 
-stet add "$package" local/learnmap
 stet prove --thorough

@@ -2,13 +2,7 @@
 # A program is released when its join is a table, and its one claim has nothing to do with the map.
 set -eu
 
-package=$PWD
-scratch=$(mktemp -d)
-trap 'rm -rf "$scratch"' EXIT
-cd "$scratch"
-stet new app tool empty
-cd app
-stet add "$package" local/learnmap
+. test/scratch_project.sh
 
 double='pub fn double(n: u8) -> Int {
   claim result >= 0

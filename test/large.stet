@@ -4,10 +4,67 @@ import learnmap { Conflict, LearningMap, Level, Refusal, Sources }
 import learnmap/joins { Agree, Join, Max, Union }
 
 const count = 1_000_000
-const file_count = 100_000
+
+// How many small writes a large one is tried against.
+const worker_count = 100_000
 
 fn check(is_right: Bool) {
   if not is_right { panic("wrong answer") }
+}
+
+// Does the work, and prints how long it took.
+fn timed<T, E>(name: Str, work: fn() -> T fails E) -> T fails E {
+  start = Clock.monotonic()
+  answer = work()
+  Console.print("{name}: {(Clock.monotonic() - start).ms()} ms")
+  answer
+}
+
+// The time runs from when this is made. A loop checks it on each pass, so that it fails without
+// waiting for the end.
+type TimeLimit { end: MonotonicTime }
+
+fn TimeLimit.new(time: Duration) -> TimeLimit { TimeLimit { end: Clock.monotonic() + time } }
+
+fn TimeLimit.check(self) {
+  if Clock.monotonic() >= @end { panic("too slow") }
+}
+
+// Makes a map whose key 0 has one write from each worker. They're called "w0", "w1" and so on.
+fn written_by_workers<V: Join>(workers: Size, value_of: fn(Int) -> V) -> LearningMap<Int, V> {
+  var map = LearningMap<Int, V>.new()
+  for n in 0..workers { map.write(0, value_of(n), "w{n}") }
+  map
+}
+
+// A write of the value to key 0 has to conflict with just these sources, in under a second.
+fn check_refused<V: Join>(edit map: LearningMap<Int, V>, value: V, earlier: [Text]) {
+  limit = TimeLimit(1s)
+  named = timed("  just the write", () => {
+    _ = map.write(0, value, "last") catch Conflict(conflict) { return conflict.earlier }
+    panic("the write was accepted")
+  })
+
+  limit.check()
+  check(named == earlier)
+}
+
+// Each form of merge has to refuse just key 0, with these sources, in under a second.
+fn check_merges_refused<V: Join>(
+  edit receiver: LearningMap<Int, V>,
+  giver: LearningMap<Int, V>,
+  sources: Sources,
+) {
+  refusals: List<Refusal<Int>> = [Refusal { key: 0, reason: :conflict(sources) }]
+  var limit = TimeLimit(1s)
+  report = timed("  just the merge", () => receiver.merge(giver))
+  limit.check()
+  check(report.gained == 0 and report.refusals == refusals)
+
+  limit = TimeLimit(1s)
+  outcome = timed("  just the all-or-nothing merge", () => receiver.merge_all_or_nothing(giver))
+  limit.check()
+  check(outcome == :refused(refusals))
 }
 
 fn many_keys() {
@@ -41,9 +98,9 @@ fn large_union_among_other_members() {
   map.write(0, Union(wanted.map(n => count + n)), "others")
 
   // This takes under a second, and hours if each write tests the level from its first member.
-  deadline = Clock.monotonic() + 60s
+  limit = TimeLimit(60s)
   for n in wanted {
-    if Clock.monotonic() > deadline { panic("too slow") }
+    limit.check()
     check(map.take_tickets().is_empty())
     map.write(0, Union([n]), "worker")
   }
@@ -77,15 +134,12 @@ Signs is Join {
   fn covers(self, other: Signs) -> Bool { @seen.has_all(other.seen) }
 }
 
-fn conflict_with_many_writes() {
-  var map = LearningMap<Int, Signs>.new()
-  for n in 1..=count { map.write(0, Signs { seen: Set.of([n]) }, "{n}") }
-  _ = map.write(0, Signs { seen: Set.of([~7, ~count]) }, "last") catch Conflict(conflict) {
-    check(conflict.earlier.join(" ") == "7 {count}")
-    return
-  }
+fn signs(numbers: [Int]) -> Signs { Signs { seen: Set.of(numbers) } }
 
-  panic("the write was accepted")
+fn conflict_with_many_writes() {
+  var map = written_by_workers(count, n => signs([n]))
+  opposed = [7, count - 1]
+  check_refused(edit map, signs(opposed.map(n => ~n)), opposed.map(n => "w{n}"))
 }
 
 fn small_merges_into_a_large_map() {
@@ -93,36 +147,30 @@ fn small_merges_into_a_large_map() {
   for key in 0..count { map.write(key, Max(key), "worker") }
 
   // This takes a few hundredths of a second, and minutes if each merge goes through the receiver.
-  start = Clock.monotonic()
-  for n in 0..10_000 {
-    var giver = LearningMap<Int, Max<Int>>.new()
-    for at in 0..10 { giver.write(count + 10 * n + at, Max(n), "worker") }
-    if n % 2 == 0 {
-      check(map.merge(giver).gained == 10)
-    } else {
-      check(map.merge_all_or_nothing(giver) is :merged(10))
+  limit = TimeLimit(5s)
+  timed("  just the merges", () => {
+    for n in 0..10_000 {
+      var giver = LearningMap<Int, Max<Int>>.new()
+      for at in 0..10 { giver.write(count + 10 * n + at, Max(n), "worker") }
+      if n % 2 == 0 {
+        check(map.merge(giver).gained == 10)
+      } else {
+        check(map.merge_all_or_nothing(giver) is :merged(10))
+      }
+
+      limit.check()
     }
-
-    if Clock.monotonic() - start > 5s { panic("too slow") }
-  }
-
-  Console.print("  just the merges: {(Clock.monotonic() - start).ms()} ms")
+  })
 }
 
 // A merge mustn't copy the value or the kept writes of a key that it adds to.
 fn small_merges_into_a_large_value() {
   var map = LearningMap<Int, Signs>.new()
-  deadline = Clock.monotonic() + 60s
+  limit = TimeLimit(60s)
   for n in 0..count {
-    if Clock.monotonic() > deadline { panic("too slow") }
-    check(map.merge_all_or_nothing(written_singly([n])) is :merged(1))
+    limit.check()
+    check(map.merge_all_or_nothing(written_by_workers(1, _ => signs([n]))) is :merged(1))
   }
-}
-
-fn written_singly(numbers: [Int]) -> LearningMap<Int, Signs> {
-  var map = LearningMap<Int, Signs>.new()
-  for n in numbers { map.write(0, Signs { seen: Set.of([n]) }, "{n}") }
-  map
 }
 
 fn one_large_merge<V: Join>(value: V) {
@@ -135,11 +183,9 @@ fn one_large_merge<V: Join>(value: V) {
 // Each side has `size` writes, and `pairs` of them contradict one on the other side. This is
 // quadratic in the pairs, but not in the rest.
 fn conflict_between_many_writes(size: Size, pairs: Size) {
-  var receiver = written_singly(List.filled_by(size, n => n))
-  giver = written_singly(List.filled_by(size, n => if n < pairs { ~n } else { size + n }))
-  start = Clock.monotonic()
-  report = receiver.merge(giver)
-  Console.print("  just the merge: {(Clock.monotonic() - start).ms()} ms")
+  var receiver = written_by_workers(size, n => signs([n]))
+  giver = written_by_workers(size, n => signs([if n < pairs { ~n } else { size + n }]))
+  report = timed("  just the merge", () => receiver.merge(giver))
   :conflict(sources) = report.refusals[0].reason else panic("wrong answer")
   check(sources.receiver.size == pairs and sources.giver.size == pairs)
 }
@@ -193,78 +239,37 @@ fn checksums(files: [Int], age: Str) -> Facts {
   Facts { known: Map.of(files, n => ("file{n}", "{age}{n}")) }
 }
 
-fn signs(numbers: [Int]) -> Signs { Signs { seen: Set.of(numbers) } }
-
-fn written_by_workers<V: Join>(value_of: fn(Int) -> V) -> LearningMap<Int, V> {
-  var map = LearningMap<Int, V>.new()
-  for n in 0..file_count { map.write(0, value_of(n), "w{n}") }
-  map
-}
-
-fn check_refused<V: Join>(edit map: LearningMap<Int, V>, value: V, earlier: [Text]) {
-  start = Clock.monotonic()
-  _ = map.write(0, value, "manifest") catch Conflict(conflict) {
-    check_under_a_second("the write", start)
-    check(conflict.earlier == earlier)
-    return
-  }
-
-  panic("the write was accepted")
-}
-
-fn check_merges_refused<V: Join>(
-  edit receiver: LearningMap<Int, V>,
-  giver: LearningMap<Int, V>,
-  sources: Sources,
-) {
-  refusals: List<Refusal<Int>> = [Refusal { key: 0, reason: :conflict(sources) }]
-  var start = Clock.monotonic()
-  report = receiver.merge(giver)
-  check_under_a_second("the merge", start)
-  check(report.gained == 0 and report.refusals == refusals)
-
-  start = Clock.monotonic()
-  outcome = receiver.merge_all_or_nothing(giver)
-  check_under_a_second("the all-or-nothing merge", start)
-  check(outcome == :refused(refusals))
-}
-
-fn check_under_a_second(call: Str, start: MonotonicTime) {
-  time = Clock.monotonic() - start
-  Console.print("  just {call}: {time.ms()} ms")
-  if time >= 1s { panic("too slow") }
-}
-
 fn one_wrong_checksum() {
-  var map = written_by_workers(n => checksums([n], "old"))
-  var manifest = checksums(List.filled_by(file_count, n => n), "old")
-  manifest.known["file99999"] = "new99999"
-  check_refused(edit map, manifest, ["w99999"])
+  var map = written_by_workers(worker_count, n => checksums([n], "old"))
+  var manifest = checksums(List.filled_by(worker_count, n => n), "old")
+  last = worker_count - 1
+  manifest.known["file{last}"] = "new{last}"
+  check_refused(edit map, manifest, ["w{last}"])
 }
 
 fn one_wrong_sign() {
-  var map = written_by_workers(n => signs([n]))
-  unseen = List.filled_by(file_count, n => file_count + n)
+  var map = written_by_workers(worker_count, n => signs([n]))
+  unseen = List.filled_by(worker_count, n => worker_count + n)
   check_refused(edit map, signs(unseen + [-8]), ["w7"])
   check(map.write(0, signs(unseen), "manifest"))
 }
 
 // The manifest contradicts every worker's write.
 fn all_wrong<V: Join>(manifest: V, value_of: fn(Int) -> V) {
-  var many = written_by_workers(value_of), one = LearningMap<Int, V>.new()
+  var many = written_by_workers(worker_count, value_of), one = LearningMap<Int, V>.new()
   one.write(0, manifest, "manifest")
-  workers = List.filled_by(file_count, n => "w{n}")
+  workers = List.filled_by(worker_count, n => "w{n}")
   check_refused(edit many, manifest, workers)
   check_merges_refused(edit many, one, Sources { receiver: workers, giver: ["manifest"] })
   check_merges_refused(edit one, many, Sources { receiver: ["manifest"], giver: workers })
 }
 
 fn all_wrong_checksums() {
-  all_wrong(checksums(List.filled_by(file_count, n => n), "new"), n => checksums([n], "old"))
+  all_wrong(checksums(List.filled_by(worker_count, n => n), "new"), n => checksums([n], "old"))
 }
 
 fn all_wrong_signs() {
-  all_wrong(signs(List.filled_by(file_count, n => -n - 1)), n => signs([n]))
+  all_wrong(signs(List.filled_by(worker_count, n => -n - 1)), n => signs([n]))
 }
 
 data Rectangle { left: Int = -1, right: Int = 900_000, bottom: Int = -1, top: Int = 900_000 }
@@ -285,17 +290,22 @@ Rectangle is Join {
   }
 }
 
+// On each axis, one side's edge rises from 0 and the other's falls, by one with each write. They
+// start far enough apart that about half of the writes contradict nothing, and mustn't be named.
+const edge_writes = 100_000
+const falling_start = edge_writes * 3 / 2
+
 // The newest write on each side settles just one of the two axes.
 fn conflict_between_crossed_rectangles() {
   var rising = LearningMap<Int, Rectangle>.new(), falling = LearningMap<Int, Rectangle>.new()
-  for n in 0..100_000 {
+  for n in 0..edge_writes {
     rising.write(0, Rectangle { left: n }, "left{n}")
-    falling.write(0, Rectangle { right: 150_000 - n }, "right{n}")
+    falling.write(0, Rectangle { right: falling_start - n }, "right{n}")
   }
 
-  for n in 0..100_000 {
+  for n in 0..edge_writes {
     rising.write(0, Rectangle { bottom: n }, "bottom{n}")
-    falling.write(0, Rectangle { top: 150_000 - n }, "top{n}")
+    falling.write(0, Rectangle { top: falling_start - n }, "top{n}")
   }
 
   sources = Sources {
@@ -306,11 +316,16 @@ fn conflict_between_crossed_rectangles() {
   check_merges_refused(edit rising, falling, sources)
 }
 
-fn crossed(edge: Str) -> List<Text> { List.filled_by(49_998, n => "{edge}{50_002 + n}") }
+// The sources of the writes that took this edge past where the opposite one ended.
+fn crossed(edge: Str) -> List<Text> {
+  gap = falling_start - (edge_writes - 1)  // This is from one edge's start to the other's end.
+  first = gap + 1                          // Edges that only touch don't conflict.
+  List.filled_by(edge_writes - first, n => "{edge}{first + n}")
+}
 
 fn many_fallbacks<V: Join>(written: V, fallback: V) {
   var map = LearningMap<Int, V>.new()
-  deadline = Clock.monotonic() + 10s
+  limit = TimeLimit(10s)
   for key in 0..count by 2 { map.write(key, written, "worker") }
   for key in 0..count {
     is_unwritten = key % 2 == 1
@@ -319,7 +334,7 @@ fn many_fallbacks<V: Join>(written: V, fallback: V) {
     check(settled.value == if is_unwritten { fallback } else { written })
   }
 
-  if Clock.monotonic() > deadline { panic("too slow") }
+  limit.check()
 }
 
 // This makes the same map as `many_fallbacks`, to compare their times.
@@ -330,12 +345,6 @@ fn many_writes_and_freezes<V: Join>(even: V, odd: V) {
     if key % 2 == 1 { map.write(key, odd, "defaults") }
     check(map.freeze(key) is not none)
   }
-}
-
-fn timed<E>(name: Str, work: fn() fails E) fails E {
-  start = Clock.monotonic()
-  work()
-  Console.print("{name}: {(Clock.monotonic() - start).ms()} ms")
 }
 
 fn main() {

@@ -2,14 +2,8 @@
 # The README's examples work when they're copied into a program, just as they're written.
 set -eu
 
-package=$PWD
+. test/scratch_project.sh
 readme=$package/README.md
-scratch=$(mktemp -d)
-trap 'rm -rf "$scratch"' EXIT
-cd "$scratch"
-stet new app tool empty
-cd app
-stet add "$package" local/learnmap
 
 # Prints one of the README's fenced blocks, counting from 1.
 block() {
