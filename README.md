@@ -1,7 +1,14 @@
 # learnmap
-A map whose values can only gain information. Workers write what they know about a key, and each write is joined with what's there, so the order of the writes doesn't matter. Readers are handed a ticket when keys reach a threshold, and can read a key's exact value once it's frozen.
+This package is for programs whose workers each learn part of an answer, in no fixed order. They write what they know to a map whose values can only gain information. Unless their writes conflict, the map comes out the same in any order, and with any repeats.
 
-Add it with `stet add PATH/TO/THIS/FOLDER local/learnmap`.
+- You choose a **join**, which combines each write with its key's value. `Max` keeps the larger, `Min` keeps the smaller, `Union` keeps the members of both, and `Agree` needs them to be equal.
+- Each write has a **source**, which is your name for who made it.
+- A write that can't be joined is a **conflict**, and is refused. So that it can name the sources involved, a key remembers the writes that added to it, which are its **kept writes**.
+- A reader registers a **threshold**, which says how far some keys have to get. When they get there it *fires*, and the reader can take one **ticket** that says so.
+- You **freeze** a key to read its exact value. It then refuses any write that would add to it.
+
+## Getting started
+Add the package with `stet add PATH/TO/THIS/FOLDER local/learnmap`, and run this program.
 
 ```stet
 import local/learnmap { LearningMap }
@@ -29,105 +36,20 @@ the write to port by bob conflicts with what ann wrote
 
 | Call | What it does |
 |-|-|
-| `new(id)` | Makes an empty map. The id ties its thresholds to it, and is 0 if you leave it out. |
-| `write(key, value, source)` | Joins the value in, and returns whether that added anything. It fails with `Conflict`, which names the sources involved, or with `TooLate` if it would add to a frozen key. |
-| `try_write(key, value, source)` | The same, but returns an `Outcome`, where a conflict has the earlier writes' values too. |
-| `merge(giver)` | Joins in each of another map's keys that isn't refused. It reports how many `gained`, and the `refusals`. |
-| `merge_all_or_nothing(giver)` | The same if no key is refused, and returns `:merged(gained)`. Otherwise it changes nothing, and returns `:refused(refusals)`. |
-| `when(key, level)` | Registers a threshold. A level is `:written`, `:at_least(value)` or `:passes(test)`. |
-| `when_all(goals)` | Registers one that needs each of several keys to reach its level. |
-| `take_ticket(threshold)`, `take_tickets()` | Hands over one threshold's ticket, or all that are ready. Each is handed over once. |
+| `write(key, value, source)` | Joins the value in, and returns whether that added anything. It fails with `Conflict` or, for a frozen key, `TooLate`. |
+| `try_write(key, value, source)` | Does the same, but returns an `Outcome`, whose conflict has the earlier writes' values too. |
+| `when(key, level)` | Registers a threshold. A level is `:written`, `:passes(test)` or `:at_least(value)`, which means that the key says all that the value does. So `Min(9)` is at least `Min(10)`. |
+| `when_all(goals)` | Registers a threshold that needs all of its goals to be met. Each is a key and a level. |
+| `take_ticket(threshold)`, `take_tickets()` | Hands over one threshold's ticket, or all that are ready. |
 | `status(threshold)` | Returns `:waiting`, `:unreachable`, `:ready` or `:taken`. |
-| `owns(threshold)` | Returns whether the threshold came from this map. `take_ticket` and `status` panic if it didn't. |
-| `freeze(key)` | Freezes a key, and returns a copy of its exact value. |
-| `freeze_with_fallback(key, fallback, source)` | The same, but first writes the fallback if the key has no value and isn't frozen yet. It returns a `Settled`, with the exact `value` and whether this call `used_fallback`. |
-| `get(key)` | Lends a frozen key's value. It fails with `NotFrozen` for any other key. |
-| `freeze_all()`, `entries()` | Freezes every key, and then lists the entries by key. Use `unordered()` if the keys can't be sorted. |
-
-**If you have several maps, give each its own id,** such as a constant, or a random one as below. Maps with the same id can't tell their thresholds apart, so asking the wrong one may take a ticket that its own reader then never gets. A copy of a map has the same id, and its own ticket for each threshold that it was copied with. So two copies can't tell apart the thresholds that each registers afterward.
-
-```stet
-import clock { random_id }
-import local/learnmap { LearningMap }
-import local/learnmap/joins { Max }
-
-fn main() {
-  var scores = LearningMap<Text, Max<Int>>.new(id: random_id(Int.max_value()))
-  has_score = scores.when("ann", :written)
-  Console.print("{scores.status(has_score)}")
-}
-```
-```text
-waiting
-```
+| `freeze(key)`, `freeze_all()` | Freezes one key and returns its value, or freezes every key. |
+| `get(key)` | Lends a frozen key's value, or fails with `NotFrozen`. |
+| `entries()`, `unordered()` | Gives every entry after `freeze_all`, either sorted by key or not. |
 
 The map is a plain value that never waits. Tasks can share one through a `shared port`, as in tests/workers.tests.
 
-## Joins
-`learnmap/joins` has `Max`, `Min`, `Union` and `Agree`. For your own type, say how to join two values, and when they conflict, if they can. Then test it with `laws.check`, since a join such as a sum would make the order matter. Have the samples generated, so that they include values that you didn't think of.
-
-```stet
-import local/learnmap/joins { Join }
-import local/learnmap/laws
-
-// The options that are still possible, one to a bit. A value with none would conflict with itself.
-data Options { bits: u8 } where bits != 0
-
-Options is Join {
-  fn join(edit self, other: Options) { @bits &= other.bits }
-  fn conflicts_with(self, other: Options) -> Bool { (@bits & other.bits) == 0 }
-}
-
-test "Options obeys the laws of a join" (samples: [Options; 4]) { laws.check(samples) }
-```
-A `Union` can't be generated, since its field is private. So if your join holds one, have lists generated, and make the samples from those.
-
-```stet
-import local/learnmap/joins { Join, Union }
-import local/learnmap/laws
-
-data Seen { numbers: Union<Int> }
-
-Seen is Join {
-  never_conflicts = true
-
-  fn join(edit self, other: Seen) { @numbers.join(other.numbers) }
-  fn covers(self, other: Seen) -> Bool { @numbers.covers(other.numbers) }
-}
-
-test "Seen obeys the laws of a join" (lists: [List<Int>; 4]) {
-  laws.check(lists.map(numbers => Seen { numbers: Union(numbers) }))
-}
-```
-**If your values can be large, have `conflicts_with` go through `other`,** and look each part up in its own value, whichever is larger. Do the same in `join` and `covers`. The map relies on that to keep a conflict quick.
-
-```stet
-import local/learnmap/joins { Join }
-import local/learnmap/laws
-
-// A table that may not give one name two facts.
-data Facts { known: Map<Text, Text> }
-
-Facts is Join {
-  fn join(edit self, other: Facts) {
-    for name, fact in other.known { @known[name] = fact }
-  }
-
-  fn conflicts_with(self, other: Facts) -> Bool {
-    other.known.any((name, fact) => @known.get(name) is some(mine) and mine != fact)
-  }
-
-  fn covers(self, other: Facts) -> Bool {
-    other.known.all((name, fact) => @known.get(name) is some(mine) and mine == fact)
-  }
-}
-
-test "Facts obeys the laws of a join" (samples: [Facts; 4]) { laws.check(samples) }
-```
-demo/main.stet is a whole program with a join of its own, in which friends settle on a time to meet.
-
-## Merging
-Workers can each fill a map of their own, and merge it into another at any time, as often as they like. The giver needn't be frozen, and is left as it was.
+## Merging maps
+Workers can each fill a map of their own, and merge it into another at any time. The *giver* is left as it was. Its values and kept writes go to the *receiver*, whose thresholds see them all arrive at once. The giver's thresholds, tickets and freezes stay behind.
 
 ```stet
 import local/learnmap { LearningMap }
@@ -160,13 +82,27 @@ what bob wrote to port in the giver conflicts with what ann wrote in the receive
 retries is known
 ```
 
-- **Each key is decided as a whole,** as one write of the giver's value would be. Nothing of a refused key gets in. `merge` doesn't fail, so look at its `refusals`.
-- **A `Refusal` has a `key` and a `reason`,** which is `:too_late` or `:conflict(sources)`. `sources.receiver` and `sources.giver` list the original writers, oldest first, of every kept write that contradicts a single one on the other side. If there's no such pair, they list a group that contradict together, of which none can be left out.
-- **Sources travel.** When a key gains, the giver's kept writes arrive in their old order, and those that add something are kept for later conflicts to name.
-- **The receiver's thresholds see a merge as one write.** The giver's thresholds, tickets and freezes stay behind.
+Each key is decided as one write of the giver's value would be, so nothing of a refused key gets in. **`merge` doesn't fail, so look at its `refusals`.** Each has a `key` and a `reason`, which is `:too_late` or `:conflict(sources)`. `merge_all_or_nothing` changes nothing if any key is refused.
+
+**If you have several maps, give each its own id,** such as a constant, or a random one as below. The id is 0 if you leave it out. Maps with the same id can't tell their thresholds apart, so asking the wrong one may take a ticket that its own reader then never gets. A copy of a map has its own ticket for each earlier threshold, but has the same id, so two copies can't tell their later thresholds apart.
+
+```stet
+import clock { random_id }
+import local/learnmap { LearningMap }
+import local/learnmap/joins { Max }
+
+fn main() {
+  var scores = LearningMap<Text, Max<Int>>.new(id: random_id(Int.max_value()))
+  has_score = scores.when("ann", :written)
+  Console.print("{scores.status(has_score)}")
+}
+```
+```text
+waiting
+```
 
 ## Fallbacks
-When the workers are done, `freeze_with_fallback` gives a value to a key that nobody wrote. **Use it on the pooled map,** after the last merge, since a worker's own fallback could conflict with another worker's real answer, or be mixed into it.
+When the workers are done, `freeze_with_fallback` freezes a key, after writing a fallback to it if it has no value. A fallback that's used counts as a write like any other, and one that isn't is ignored. The call returns the key's exact value, and whether it used its fallback. **Use it on the pooled map, after the last merge,** since a worker's own fallback could conflict with another's real answer, or be mixed into it.
 
 ```stet
 import local/learnmap { LearningMap }
@@ -193,61 +129,131 @@ port is 80, as chosen
 retries is 3, by default
 ```
 
-- **A key that has a value keeps it,** even an empty union. The fallback isn't combined, kept or checked for a conflict. So a repeated call gives the same value, and says that its fallback wasn't used.
-- **A fallback that's used counts as a write by its source.** It fires thresholds, is named in conflicts and travels in merges. The freeze stays behind.
-- **A key that was already frozen with no value stays empty,** since a frozen key never changes. Only then is `value` none. So give your fallbacks before you call `freeze_all`.
+**Give your fallbacks before you call `freeze_all`.** A key that's already frozen with no value stays empty, so its `value` is none and `used_fallback` is false.
+
+## Writing your own join
+Say how to join two values, and when they conflict, if they can. **Test it with `laws.check`, on generated samples,** since a join such as a sum would make the order matter. demo/main.stet is a whole program with a join of its own.
+
+```stet
+import local/learnmap/joins { Join }
+import local/learnmap/laws
+
+// The options that are still possible, one to a bit. A value with none would conflict with itself.
+data Options { bits: u8 } where bits != 0
+
+Options is Join {
+  fn join(edit self, other: Options) { @bits &= other.bits }
+  fn conflicts_with(self, other: Options) -> Bool { (@bits & other.bits) == 0 }
+}
+
+test "Options obeys the laws of a join" (samples: [Options; 4]) { laws.check(samples) }
+```
+A `Union` can't be generated, so if your join holds one, make the samples from generated lists.
+
+```stet
+import local/learnmap/joins { Join, Union }
+import local/learnmap/laws
+
+data Seen { numbers: Union<Int> }
+
+Seen is Join {
+  never_conflicts = true
+
+  fn join(edit self, other: Seen) { @numbers.join(other.numbers) }
+  fn covers(self, other: Seen) -> Bool { @numbers.covers(other.numbers) }
+}
+
+test "Seen obeys the laws of a join" (lists: [List<Int>; 4]) {
+  laws.check(lists.map(numbers => Seen { numbers: Union(numbers) }))
+}
+```
+**If your values can be large, have `conflicts_with` go through `other`,** and look each part up in its own value, whichever is larger. Do the same in `join`, and in `covers`, which tests whether a value already says all that another does.
+
+```stet
+import local/learnmap/joins { Join }
+import local/learnmap/laws
+
+// A table that may not give one name two facts.
+data Facts { known: Map<Text, Text> }
+
+Facts is Join {
+  fn join(edit self, other: Facts) {
+    for name, fact in other.known { @known[name] = fact }
+  }
+
+  fn conflicts_with(self, other: Facts) -> Bool {
+    other.known.any((name, fact) => @known.get(name) is some(mine) and mine != fact)
+  }
+
+  fn covers(self, other: Facts) -> Bool {
+    other.known.all((name, fact) => @known.get(name) is some(mine) and mine == fact)
+  }
+}
+
+test "Facts obeys the laws of a join" (samples: [Facts; 4]) { laws.check(samples) }
+```
 
 ## What still depends on the order
-- Which of two conflicting writes is refused, and whether a write gets in before a freeze, and so whether a fallback is used. Freeze a key once its writers are done.
-- Whether a write "added anything", and so whether a conflict can name it. Of two workers who wrote the same value, only the first is named.
-- The order of an `unordered()` result, and of a merge's refusals.
-- Which of two values a key keeps, if they're `==` but can be told apart, as 0.0 and -0.0 can. It keeps the first.
-- A `:passes` test that can stop passing as the value grows, such as "has exactly two members".
+- Of two conflicting writes, the later is refused.
+- A write may or may not get in before a freeze or a fallback, so freeze a key once its writers are done.
+- Of two writes of the same value, only the first adds anything, and only it can be named in a conflict.
+- Of two values that are `==` but can be told apart, as 0.0 and -0.0 can, a key keeps the first.
+- The result of `unordered()` and a merge's refusals come in no fixed order.
+- A `:passes` test that can stop passing as the value grows, such as "has exactly two members", may or may not fire.
 
 ## Costs
-A write that adds something tests each threshold that's waiting on its own key, and no others. A key keeps the writes that added to it, for conflicts to name, unless its join says `never_conflicts`, as `Max`, `Min` and `Union` do. Two million writes to a million keys, each with a threshold, take about a second. But thresholds on the same key multiply with its writes: 10,000 of each take a quarter of a second.
+All of these times are rough. These jobs are quick:
 
-An `:at_least` threshold on a `Union` carries on from the member that it last found missing. So waiting for a million members, written singly, takes well under a second, whatever else the key holds. A `:passes` test, and the `covers` of a join of your own, start again on each write, so a slow one multiplies with the writes. If your values are large, give your join its own `covers` and `find_missing`, as `Union` does. The default `covers` copies the key's value on every write, so it makes even plain writes quadratic.
+| Job | Time |
+|-|-|
+| Two million writes to a million keys, each with a threshold | 1 second |
+| Waiting for a `Union` to gain a million members, one at a time | under 1 second |
+| A million fallbacks | under 1 second |
+| Merging a million keys, however many others the receiver has | under 1 second |
+| Refusing a write or a merge, where one large write contradicts 100,000 small ones | 0.1 seconds |
+| Refusing a merge of 100,000 bounds that have crossed, on one axis or several | 0.1 seconds |
 
-`status` goes through all of a waiting threshold's goals, so after each write call `take_ticket`, which doesn't. Asking for the status of a threshold on 40,000 keys after each of their writes takes about 3 seconds.
+These are quadratic, so ten times the size takes about a hundred times as long:
 
-The costs of conflicts suppose a `conflicts_with` that goes through `other`, as under Joins. One that goes through its own value can make any of them quadratic.
+| Job | Time | What to do |
+|-|-|-|
+| Many thresholds on a key that has many writes | 0.5 seconds for 10,000 of each | Register the next threshold when the last has fired. |
+| Calling `status` after each write, for a threshold on many keys | 6 seconds or more for 40,000 keys | Call `take_ticket` instead. |
+| Many writes to a large value whose join has the default `covers` | 20 seconds for 100,000 | Give the join its own `covers`. |
+| Waiting for a large level of your own join, or on a slow `:passes` test | | Use `:at_least`, and give the join a `find_missing`, as `Union` has. |
+| Any conflict, if `conflicts_with` goes through its own value | | Go through `other`. |
+| Many conflicts on a key that has many kept writes | | Stop a writer at its first conflict. |
+| Merging a growing key after each of its writes | | Merge less often. |
+| A conflict that takes many writes together | 2 seconds for 10,000 | Spread the value over more keys. |
+| A merge in which many writes to one key each contradict a different one, or only several together | 1 minute for 100,000 pairs | Spread the value over more keys. |
 
-A conflict takes time in proportion to the total size of its key's kept writes and the refused one, and copies those that it names. Refusing a table of 100,000 entries, against as many single writes, takes a few hundredths of a second at most. But each conflict pays that again, so many on one key multiply with its writes. If no write contradicts the refused one alone, it goes through them all again for each one that it names. A conflict that takes 10,000 writes together costs about a second, and one that takes 40,000 about 15.
-
-A merge without conflicts goes through the giver's keys, and the kept writes of those that gain, but not through the receiver's other keys. Merging a million keys takes 0.1 to 0.4 seconds, which is up to about twice as long as writing them. Merging 10,000 maps of ten keys into a map of a million takes a few hundredths of a second in all. A repeated merge still looks at each of the giver's keys, but keeps nothing more. So merging a growing key after each of its writes is quadratic.
-
-A merge's conflict goes through both sides' kept writes for that key, which takes about a tenth of a second for a million each. Each write that contradicts the other side's whole value then needs an opponent there, and it tries those that earlier writes found before it searches, newest first, for another. So it's quick if a few searches are enough, as they are against one large write, or for bounds that have crossed on several axes. Those take a few hundredths of a second for 100,000 writes. But each search may cost the total size of the other side's writes. So it's still quadratic if many writes each contradict a different one, or only contradict several together: 10,000 pairs take a fifth of a second, and 100,000 up to a minute. If it needs a group, that costs as a write's does, on each side.
-
-`freeze_with_fallback` costs about as much as a write and a freeze. A million calls take 0.2 to 0.5 seconds.
+Kept writes use memory without limit. If your join can't conflict, set `never_conflicts`, as `Seen` does above, and none are kept.
 
 ## What's proved
-The proofs are for `Max`, `Min`, `Agree` and `Union` of Int, and for one small join in which three values can conflict when no two do, all with Int keys. They're about calls that return, so they don't rule out a panic. A key's *kept writes* are the ones that it remembers, with their sources, for conflicts to name.
-- **Order.** Make the same writes to a new map in any order, with any repeats, by `write` or `try_write`. Either every order meets a conflict, or every order gives each key the same value. That value says all that the key's writes do, and no more.
-- **Refusals.** A write is refused exactly when it conflicts with the key's value, or would add to a frozen key. Its `Conflict` or `TooLate` has that write's key and source. A refused write changes nothing, and no write changes another key.
-- **Freezing.** Only `freeze`, `freeze_with_fallback` and `freeze_all` freeze a key. It then stays frozen, and its value never changes. `get` gives a key's value exactly when it's frozen. `entries` and `unordered` only succeed when every key is frozen. They then give every entry, and `entries` sorts them by key.
-- **Fallbacks.** A fallback is used exactly when its key has no value and isn't frozen. It then becomes the key's value, and a kept write if the join can conflict. Otherwise nothing changes but the freeze, so no conflict can name it. Either way, the call gives the key's value and says whether the fallback was used. The key ends up frozen, and no other key is changed or frozen.
-- **Thresholds.** A threshold fires on the first write, merge or fallback after which all of its goals are met, or at once if they already are. Its ticket has its goals, waits until it's taken, and is handed over once by that map.
-- **Status.** `status` is right about whether a threshold has fired, and whether its ticket was taken. One that hasn't fired is `:unreachable` exactly when a key is frozen short of its level or conflicts with it. It then never fires.
-- **Several maps.** A map doesn't accept a threshold from a map with a different id. That doesn't protect copies of a map, or maps that were made without an id, since they share one.
-- **Kept writes.** If a join can conflict, a key keeps each direct write that added to it, and its value is always just what its kept writes say. A merge leaves the receiver's kept writes in place, and adds only ones that the giver kept, with their sources. For a join that never conflicts, it adds none.
-- **Conflicts.** A conflict names only kept writes, and at least one, or in a merge at least one from each side. They can't all be true, counting the refused write if there is one. It names every kept write that contradicts the refused write alone, or in a merge every two that contradict each other. That it blames no innocent write as well is only tested.
-- **Merges.** A merge refuses a key exactly when a write of the giver's value would be refused, and reports each such key once, with that write's reason. It counts the keys that gain, and every key that doesn't gain keeps its value and its kept writes. An all-or-nothing merge is refused exactly when some key is, and then changes nothing at all.
-- **Routes.** Spread writes over new maps with nothing frozen, and merge those into one by any route, with any repeats and by either form of merge. That meets a conflict exactly when writing them all to one map would. Otherwise it gives each key the same value as that would.
-- **Joins.** `Max` keeps the larger value, `Min` the smaller and `Union` the members of both, and `Agree` conflicts exactly when two values differ. A union's `size`, `sorted` and `unordered` agree with its members. The default `covers` and `conflicts_with` are right for a join that keeps the larger number.
+The proofs are for Int keys, with `Max`, `Min`, `Agree` and `Union` of Int, one small join in which three values can conflict when no two do, and one sample `:passes` test. They're about calls that return, so they don't rule out a panic.
+- **Order.** If nothing is frozen, the same writes either always meet a conflict, or always give each key the same value, which says all that they do and no more. That holds in any order and with any repeats, whether they're made on one map or merged into it by any route.
+- **Refusals.** A write is refused exactly when it conflicts with its key's value or would add to a frozen key, and it then changes nothing. No write changes another key.
+- **Merges.** A merge refuses and reports just the keys that a write would, leaves those as they were, and counts those that gain. An all-or-nothing merge is refused exactly when some key is, and then changes nothing.
+- **Kept writes.** If a join can conflict, a key's value is just what its kept writes say. A merge removes none, and adds only the giver's, with their sources.
+- **Conflicts.** A conflict names only kept writes, and at least one from each map involved. They can't all be true, counting the refused write if there is one. It leaves out none that contradicts the refused write, or in a merge, a single write on the other side.
+- **Thresholds.** A threshold fires as soon as all of its goals are met, and its ticket is handed over once. A map doesn't accept a threshold from one with a different id.
+- **Status.** `status` is right about whether a threshold has fired and its ticket was taken. One that hasn't fired is `:unreachable` exactly when a key is frozen short of its level or conflicts with it, and it then never fires.
+- **Freezing.** A key is only frozen when you ask, and its value then never changes. `get` gives a value only once its key is frozen, and `entries` and `unordered` give them all after `freeze_all`.
+- **Fallbacks.** A fallback becomes its key's value exactly when the key has none and isn't frozen. Either way, the key ends up frozen, and no other is changed or frozen.
+- **Joins.** The four built-in joins combine values as the top of this page says.
 
-Your program proves none of this again unless a claim of its own relies on it. It then proves what it relies on, for its own types. The claims about thresholds suppose `map.is_sound()`, which is proved of a new map and after every call. So if your function is passed a map and relies on those, give it `proved require map.is_sound()`, as test/importer_claims.sh does. If your `join` has a loop, the prover may also ask for a claim on what that does, like the one on `Facts.join` in test/large.stet.
+Your program proves none of this again unless a claim of its own relies on it. A function that's passed a map, and relies on the claims about thresholds, needs `proved require map.is_sound()`, as in test/importer_claims.sh. A `join` with a loop may need a claim too, like `Facts.join` in test/large.stet.
 
 ## What's only tested
-- That each write that a conflict names either contradicts a single other one, or is needed in its group. Also that they're named oldest first, and the failures' messages.
-- That a merge keeps just those of the giver's writes that add something, in their old order, and that both forms name the same sources.
-- That an ignored fallback is never passed to the join.
-- The order of `take_tickets`, and `laws.check`.
-- Other types, such as text and floats, and other joins, such as this page's `Options`.
-- That proper use doesn't panic, as the search for a conflict's writes would if it found none.
-- Sharing a map between tasks, by simulation.
-- That a program needn't prove the map's claims unless it relies on them.
-- The costs. test/large.stet runs the large cases above and prints their times, apart from those of `status`, of a large group of writes and of 100,000 pairs, which were timed by hand. Only those of a large union among other members, of many small merges, of a million fallbacks, of conflicts with a large write and of crossed rectangles have a limit. tests/costs.tests limits the work of conflicts in other mixes of large and small writes, and of bounds on three axes.
+- A conflict blames no innocent write, and names its writes oldest first.
+- A merge keeps just those of the giver's writes that add something, in their old order, and both forms name the same sources.
+- An ignored fallback is never passed to the join.
+- The order of `take_tickets`, the failures' messages and the answers of `laws.check` are right.
+- The map works with other joins and types, such as text and floats, and when tasks share it.
+- Proper use doesn't panic.
+- A program needn't prove the map's claims unless it relies on them.
+
+test/large.stet times the quick jobs under Costs, and has a limit for some of them. tests/costs.tests limits the work of conflicts. No test limits the quadratic jobs.
 
 ## What's checked at run time
-A NaN in a `Max`, `Min` or `Agree` panics, and so does passing `take_ticket` or `status` a threshold that the map doesn't own. A merge panics if one of the giver's writes conflicts with a key when their whole value didn't, which a lawful join rules out. Nothing else checks a join of your own unless you call `laws.check`, which tries up to three of your samples at a time.
+A NaN in a `Max`, `Min` or `Agree` panics. So does passing `take_ticket` or `status` a threshold that the map doesn't own, which `owns(threshold)` tests. If your join breaks the laws, a merge or a conflict may panic, but nothing else checks it unless you call `laws.check`, which tries up to three samples at a time.
